@@ -1,0 +1,71 @@
+// The sheep: where each one grazes, and what color it is just now.
+import arrays
+import ./color { Color, blend, dyed, is_blend }
+import ./hills { Hill, SheepName }
+
+pub data Sheep { name: SheepName, fleece: Color, hill: Hill }
+
+const flock_size = SheepName.all.size
+
+// Both arrays are in the order of SheepName.
+pub type Flock { fleeces: [Color; flock_size], hills: [Hill; flock_size] }
+
+// Each hill leans toward one dye, which gives its dialect somewhere to drift.
+table at_start(name: SheepName) -> (Hill, Color) {
+  :gussie => (:fell, dyed(95, 10, 5))
+  :hob    => (:fell, dyed(70, 90, 0))
+  :juno   => (:fell, dyed(45, 0, 10))
+  :kip    => (:fell, dyed(10, 5, 55))
+  :lark   => (:beck, dyed(5, 95, 0))
+  :mabel  => (:beck, dyed(5, 90, 80))
+  :nib    => (:beck, dyed(5, 10, 5))
+  :otto   => (:beck, dyed(85, 55, 15))
+  :pip    => (:moor, dyed(5, 5, 95))
+  :quill  => (:moor, dyed(80, 5, 85))
+  :rolo   => (:moor, dyed(90, 85, 90))
+  :tuppy  => (:moor, dyed(10, 55, 45))
+}
+
+pub fn Flock.new() -> Flock {
+  Flock {
+    fleeces: arrays.map(SheepName.all, name => at_start(name).1),
+    hills: arrays.map(SheepName.all, name => at_start(name).0),
+  }
+}
+
+pub fn Flock.sheep(self, name: SheepName) -> Sheep {
+  Sheep { name, fleece: @fleeces[Int(name)], hill: @hills[Int(name)] }
+}
+
+pub fn Flock.everyone(self) -> List<Sheep> { SheepName.all.map(name => @sheep(name)) }
+
+pub fn Flock.grazing_on(self, hill: Hill) -> List<Sheep> {
+  @everyone().filter(sheep => sheep.hill == hill)
+}
+
+// One sheep's fleece, before and after something happened to it.
+pub data Change { name: SheepName, before: Color, after: Color }
+
+pub fn Flock.bump(edit self, a: SheepName, b: SheepName) -> (Change, Change) {
+  require a != b
+  claim is_blend(old @sheep(a).fleece, old @sheep(b).fleece, @sheep(a).fleece, @sheep(b).fleece)
+  claim every other: SheepName {
+    if other != a and other != b { @sheep(other) == (old self).sheep(other) }
+  }
+
+  (new_a, new_b) = blend(@sheep(a).fleece, @sheep(b).fleece)
+  (@recolor(a, new_a), @recolor(b, new_b))
+}
+
+fn Flock.recolor(edit self, name: SheepName, after: Color) -> Change {
+  Change { name, before: replace(edit @fleeces[Int(name)], after), after }
+}
+
+test "four sheep start on each hill" { expect Flock().grazing_on(each(Hill.all)).size == 4 }
+
+test "a bump mixes both fleeces" {
+  var flock = Flock()
+  (lark, pip) = flock.bump(:lark, :pip)
+  expect lark == Change { name: :lark, before: dyed(5, 95, 0), after: dyed(5, 73, 23) }
+  expect pip.after == dyed(5, 27, 72) and flock.sheep(:pip).fleece == pip.after
+}

@@ -1,0 +1,23 @@
+// The places and the cast, which are the same in every game.
+
+// The hills lie in a row, so Beckside is between the other two.
+pub table Hill | title: Str {
+  fell         | "High Fell"
+  beck         | "Beckside"
+  moor         | "Far Moor"
+}
+
+pub table SheepName | title: Str {
+  gussie            | "Gussie"
+  hob               | "Hob"
+  juno              | "Juno"
+  kip               | "Kip"
+  lark              | "Lark"
+  mabel             | "Mabel"
+  nib               | "Nib"
+  otto              | "Otto"
+  pip               | "Pip"
+  quill             | "Quill"
+  rolo              | "Rolo"
+  tuppy             | "Tuppy"
+}
