@@ -1,0 +1,11 @@
+expect parse("  Bump HOB, pip ") == :bump(:hob, :pip)
+expect parse(" \t") is none
+expect parse("bump hob") fails Mistake { message: "Say it like this: bump SHEEP SHEEP" }
+expect parse("bump hob hob") fails Mistake { message: "It takes two sheep to bump." }
+expect parse("bump hob dolly") fails Mistake { .. }
+expect parse("shear hob") fails Mistake { .. }
+expect parse([0xff]) fails Mistake { message: "That line isn't UTF-8 text." }
+
+test "any line is a command, a blank or a mistake" (line: List<u8>) {
+  _ = parse(line) catch mistake { expect not mistake.message.is_empty() }
+}

@@ -1,0 +1,35 @@
+// Tells the player what can be seen on the hills.
+import ./flock { Change, Flock }
+import ./hills { Hill }
+import ./page { Page }
+import ./palette
+
+pub fn show_flock(edit page: Page, flock: Flock) {
+  for hill in Hill.all {
+    page.line(hill.title)
+    for sheep in flock.grazing_on(hill) {
+      fleece = sheep.fleece
+      dyes = "red {amount(fleece.red)}  yellow {amount(fleece.yellow)}  blue {amount(fleece.blue)}"
+      page.line("  {sheep.name.title.pad_end(7)} {page.shade_cell(fleece)}  {dyes}")
+    }
+  }
+}
+
+fn amount(dye: Int) -> Text { "{dye}".pad_start(3) }
+
+pub fn show_bump(edit page: Page, a: Change, b: Change) {
+  page.say(
+    "{a.name.title} bumps {b.name.title} and {turning(page, a)}; {b.name.title} {turning(page, b)}."
+  )
+}
+
+// Says how a fleece changed, as in "turns olive" or "turns a shade bluer".
+fn turning(page: Page, change: Change) -> Text {
+  if change.after == change.before { return "stays {page.shade(change.after)}" }
+  if palette.plain_name(change.after) != palette.plain_name(change.before) {
+    return "turns {page.shade(change.after)}"
+  }
+
+  direction = palette.comparative(change.after, change.before)
+  "turns {page.with_swatch(change.after, "a shade {direction}")}"
+}

@@ -1,0 +1,62 @@
+// The lines of one reply, wrapped to fit a terminal.
+import unicode
+import unicode/wrapping
+import ./color { Color }
+import ./palette
+
+const width = 79
+
+pub type Page { has_swatches: Bool, pub readonly lines: List<Text> = [] }
+
+pub fn Page.new(has_swatches: Bool) -> Page { Page { has_swatches } }
+
+// Adds a line as it is, for a heading or a row of a table.
+pub fn Page.line(edit self, text: Str) { @lines.push(text) }
+
+// Adds prose. Its later lines hang two columns further in than its first.
+pub fn Page.say(edit self, text: Str, indent: Size = 0) {
+  for index, row in wrapping.at_spaces(text, F64(width - indent - 2), word => F64(columns(word))) {
+    @lines.push(" ".repeat(if index == 0 { indent } else { indent + 2 }) + row)
+  }
+}
+
+// A swatch's escape codes take up no room.
+fn columns(text: Str) -> Int {
+  var total = 0
+  for index, part in text.split('\u{1b}').list() {
+    total += unicode.display_width(if index == 0 { part } else { part.cut('m').1 else part })
+  }
+
+  total
+}
+
+// A color as the narrator gives it: a swatch if there are any, and its everyday name.
+pub fn Page.shade(self, color: Color) -> Text { @with_swatch(color, palette.plain_name(color)) }
+
+// The same, padded for a column of a table.
+pub fn Page.shade_cell(self, color: Color) -> Text {
+  @with_swatch(color, palette.plain_name(color).pad_end(9))
+}
+
+pub fn Page.with_swatch(self, color: Color, text: Str) -> Text {
+  if @has_swatches { "{palette.swatch(color)} {text}" } else { text }
+}
+
+// Joins names as in "Ada, Bram and Cora".
+pub fn listed(names: [Str]) -> Text {
+  match names {
+    [] => ""
+    [only] => only
+    else => "{names[..names.size - 1].join(", ")} and {names[names.size - 1]}"
+  }
+}
+
+expect listed(["Ada", "Bram", "Cora"]) == "Ada, Bram and Cora"
+expect listed(["Ada"]) == "Ada"
+expect columns(palette.swatch(Color { red: 1, yellow: 2, blue: 3 }) + ",") == 3
+
+test "long prose is wrapped, and hangs" {
+  var page = Page(false)
+  page.say("baa ".repeat(21), indent: 2)
+  expect page.lines == ["  " + "baa ".repeat(19).trim(), "    baa baa"]
+}
