@@ -21,3 +21,13 @@ pub table SheepName | title: Str {
   rolo              | "Rolo"
   tuppy             | "Tuppy"
 }
+
+// In order along the hills, so that each has a gate with the one before and the one after.
+pub table ShepherdName | title: Str | hill: Hill {
+  ada                  | "Ada"      | :fell
+  bram                 | "Bram"     | :fell
+  cora                 | "Cora"     | :beck
+  dunn                 | "Dunn"     | :beck
+  edda                 | "Edda"     | :moor
+  finn                 | "Finn"     | :moor
+}

@@ -1,0 +1,115 @@
+// What one shepherd takes one word to mean. It is worked out afresh from the examples that they
+// remember, so there is nothing behind it that they couldn't recall.
+import ./color { Color, dyed }
+import ./flock { Sheep }
+import ./hills { SheepName, ShepherdName }
+
+// How many examples, and how many counterexamples, a shepherd remembers for each word. Forgetting
+// the older ones is what lets a word drift with the flock.
+pub const memory = 6
+
+// How far beyond its furthest example a word is still taken to apply.
+const margin = 16
+
+// Who tied the word to the sheep.
+pub type Source = player | neighbor(ShepherdName) | own_eye
+
+// A sheep that the shepherd saw, with its fleece as it was that day.
+pub data Example { day: Int, sheep: SheepName, fleece: Color, source: Source }
+
+pub fn Example.of(sheep: Sheep, day: Int, source: Source) -> Example {
+  Example { day, sheep: sheep.name, fleece: sheep.fleece, source }
+}
+
+// Being shown a sheep counts for more than having called one so yourself.
+table weight(source: Source) -> Int {
+  :player      => 3
+  :neighbor(_) => 2
+  :own_eye     => 1
+}
+
+// Both lists run from oldest to newest.
+pub type Sense {
+  pub readonly examples: List<Example>,
+  pub readonly counterexamples: List<Example> = [],
+}
+  claim 1 <= @examples.size <= memory and @counterexamples.size <= memory
+
+pub fn Sense.new(first: Example) -> Sense { Sense { examples: [first] } }
+
+// The most typical shade, which is the weighted average of the examples.
+pub fn Sense.heart(self) -> Color {
+  total = @examples.sum(example => weight(example.source))
+  dyed(
+    @examples.sum(example => weight(example.source) * example.fleece.red) / total,
+    @examples.sum(example => weight(example.source) * example.fleece.yellow) / total,
+    @examples.sum(example => weight(example.source) * example.fleece.blue) / total,
+  )
+}
+
+// How far from its heart the word applies.
+pub fn Sense.reach(self) -> Int {
+  heart = @heart()
+  furthest = @examples.map(example => heart.distance(example.fleece)).max()
+  margin + (furthest else panic("a sense always has an example"))
+}
+
+// A counterexample rules out its own shade, and any that's more like it than like every example.
+pub fn Sense.rules_out(self, color: Color) -> Bool {
+  @counterexamples.any(wrong => {
+    gap = color.squared_distance(wrong.fleece)
+    gap == 0 or @examples.all(right => gap < color.squared_distance(right.fleece))
+  })
+}
+
+// How far the color lies outside the word's reach. It's negative well inside.
+pub fn Sense.excess(self, color: Color) -> Int { @heart().distance(color) - @reach() }
+
+pub fn Sense.covers(self, color: Color) -> Bool { not @rules_out(color) and @excess(color) <= 0 }
+
+// Returns the sheep that best fits the word, and the first of them if there's a tie.
+pub fn Sense.closest(self, candidates: [Sheep]) -> Sheep {
+  require not candidates.is_empty()
+  claim candidates.has(result)
+  claim every other in candidates { fits_at_least_as_well(self, result.fleece, other.fleece) }
+
+  heart = @heart()
+  candidates.min_by(sheep => (@rules_out(sheep.fleece), heart.squared_distance(sheep.fleece)))
+    else panic("there's a candidate")
+}
+
+// A shade that isn't ruled out beats one that is. Otherwise the one nearer to the heart wins.
+pub spec fn fits_at_least_as_well(sense: Sense, a: Color, b: Color) -> Bool {
+  if sense.rules_out(a) != sense.rules_out(b) { return sense.rules_out(b) }
+  sense.heart().squared_distance(a) <= sense.heart().squared_distance(b)
+}
+
+// Stretches the word over one more sheep.
+pub fn Sense.admit(edit self, example: Example) {
+  claim @examples.last() == example and not @rules_out(example.fleece)
+  claim every kept in @examples { kept == example or (old @examples).has(kept) }
+  claim every kept in @counterexamples { (old @counterexamples).has(kept) }
+
+  // An example that was refused stays only until there's another to take its place.
+  standing = @examples.filter(right => @counterexamples.all(wrong => wrong.fleece != right.fleece))
+  @examples = with_newest(standing, example)
+  @counterexamples.retain(wrong => wrong.fleece != example.fleece)
+}
+
+// Narrows the word, so that it leaves out this sheep and shades like it.
+pub fn Sense.refuse(edit self, counterexample: Example) {
+  claim @counterexamples.last() == counterexample and @rules_out(counterexample.fleece)
+  claim every kept in @examples { (old @examples).has(kept) }
+  claim every kept in @counterexamples {
+    kept == counterexample or (old @counterexamples).has(kept)
+  }
+
+  standing = @examples.filter(right => right.fleece != counterexample.fleece)
+  if not standing.is_empty() { @examples = standing }
+  others = @counterexamples.filter(wrong => wrong.fleece != counterexample.fleece)
+  @counterexamples = with_newest(others, counterexample)
+}
+
+fn with_newest(older: [Example], newest: Example) -> List<Example> {
+  older.last_items(memory - 1) + [newest]
+}

@@ -1,0 +1,63 @@
+fn shown(fleece: Color, source: Source = :player) -> Example {
+  Example { day: 1, sheep: :hob, fleece, source }
+}
+
+fn pen(fleeces: [Color]) -> List<Sheep> {
+  List.filled_by(fleeces.size, at => Sheep {
+    name: SheepName.all[at],
+    fleece: fleeces[at],
+    hill: :fell,
+  })
+}
+
+test "one example is generalized to the shades near it" {
+  sense = Sense(shown(dyed(80, 0, 0)))
+  expect sense.heart() == dyed(80, 0, 0)
+  expect sense.covers(dyed(80, 16, 0)) and not sense.covers(dyed(80, 17, 0))
+}
+
+test "a second example stretches the word over the shades between" {
+  var sense = Sense(shown(dyed(80, 0, 0)))
+  sense.admit(shown(dyed(80, 80, 0), :own_eye))
+  expect sense.heart() == dyed(80, 20, 0) and sense.reach() == 76
+  expect sense.covers(dyed(80, 50, 0))
+}
+
+test "a counterexample narrows the word, and the next best sheep is chosen" {
+  sheep = pen([dyed(80, 0, 10), dyed(80, 30, 0)])
+  var sense = Sense(shown(dyed(80, 0, 0)))
+  expect sense.closest(sheep) == sheep[0]
+  sense.refuse(shown(dyed(80, 0, 10)))
+  expect sense.closest(sheep) == sheep[1]
+  expect sense.covers(dyed(80, 0, 5)) and not sense.covers(dyed(80, 0, 6))
+}
+
+test "if every sheep is ruled out the nearest is chosen, and a tie goes to the first" {
+  var sense = Sense(shown(dyed(0, 0, 0)))
+  sense.refuse(shown(dyed(10, 10, 0)))
+  expect sense.closest(pen([dyed(90, 90, 0), dyed(50, 0, 0), dyed(0, 50, 0)])).name == :hob
+}
+
+test "the latest word on a shade wins" {
+  red = dyed(80, 0, 0)
+  var sense = Sense(shown(red))
+  sense.refuse(shown(red))
+  expect sense.rules_out(red) and sense.covers(dyed(79, 0, 0))
+  sense.admit(shown(dyed(0, 0, 80)))
+  expect sense.heart() == dyed(0, 0, 80)
+  sense.admit(shown(red))
+  expect sense.covers(red) and sense.counterexamples.is_empty()
+}
+
+test "the heart lies among the examples, and the word reaches them all" (sense: Sense) {
+  heart = sense.heart()
+  expect sense.examples.any(it => it.fleece.red <= heart.red)
+  expect sense.examples.any(it => it.fleece.red >= heart.red)
+  expect sense.examples.all(it => sense.excess(it.fleece) < 0)
+}
+
+test "whatever a word meant, insisting brings it round" (start: Sense, fleece: Color) {
+  var sense = copy start
+  for _ in 0..memory { sense.admit(shown(fleece)) }
+  expect sense.heart() == fleece and sense.covers(fleece)
+}
