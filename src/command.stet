@@ -1,17 +1,31 @@
 // Reads what the player types.
 import unicode
-import ./hills { SheepName }
+import ./hills { SheepName, ShepherdName }
+import ./word { Word }
 
-pub type Command = flock | bump(SheepName, SheepName) | help | quit
+pub type Command =
+  | flock
+  | name(SheepName, Word)
+  | tell(ShepherdName, SheepName, Word)
+  | ask(ShepherdName, Word)
+  | ask_everyone(Word)
+  | recall(ShepherdName, Word?)
+  | bump(SheepName, SheepName)
+  | help
+  | quit
 
 // Why a line isn't a command, in words for the player.
 pub data Mistake { message: Text }
 
-table Verb | usage: Str         | purpose: Str {
-  flock    | "flock"            | "look at the sheep"
-  bump     | "bump SHEEP SHEEP" | "nudge two sheep together"
-  help     | "help"             | "show this list"
-  quit     | "quit"             | "go home"
+table Verb | usage: Str                 | purpose: Str {
+  flock    | "flock"                    | "look at the sheep"
+  name     | "name SHEEP WORD"          | "name a fleece, for that hill's shepherds to hear"
+  tell     | "tell SHEPHERD SHEEP WORD" | "the same, but for any one shepherd's ears"
+  ask      | "ask SHEPHERD for WORD"    | "have a sheep fetched (or: ask all for WORD)"
+  recall   | "recall SHEPHERD [WORD]"   | "hear their words, or the sheep behind one"
+  bump     | "bump SHEEP SHEEP"         | "nudge two sheep together"
+  help     | "help"                     | "show this list"
+  quit     | "quit"                     | "go home"
 }
 
 pub fn help_lines() -> List<Text> {
@@ -29,11 +43,21 @@ pub fn parse(line: [u8]) -> Command? {
 
   match (verb, words[1..]) {
     (:flock, []) => :flock
+    (:name, [sheep, said]) => :name(sheep_named(sheep), word_from(said))
+    (:tell, [who, sheep, said]) | (:tell, [who, sheep, "is", said]) =>
+      :tell(shepherd_named(who), sheep_named(sheep), word_from(said))
+    (:ask, [who, said]) | (:ask, [who, "for", said]) => parse_ask(who, word_from(said))
+    (:recall, [who]) => :recall(shepherd_named(who), none)
+    (:recall, [who, said]) => :recall(shepherd_named(who), word_from(said))
     (:bump, [a, b]) => parse_bump(sheep_named(a), sheep_named(b))
     (:help, _) => :help
     (:quit, []) => :quit
     else => fail Mistake { message: "Say it like this: {verb.usage}" }
   }
+}
+
+fn parse_ask(who: Str, said: Word) -> Command {
+  if who == "all" { :ask_everyone(said) } else { :ask(shepherd_named(who), said) }
 }
 
 fn parse_bump(a: SheepName, b: SheepName) -> Command {
@@ -44,5 +68,18 @@ fn parse_bump(a: SheepName, b: SheepName) -> Command {
 fn sheep_named(name: Str) -> SheepName {
   SheepName.from_name(name) else fail Mistake {
     message: "No sheep has that name. They are {SheepName.all.map(it => it.title).join(", ")}.",
+  }
+}
+
+fn shepherd_named(name: Str) -> ShepherdName {
+  ShepherdName.from_name(name) else fail Mistake {
+    message: "No shepherd has that name. They are {ShepherdName.all.map(it => it.title).join(", ")}.",
+  }
+}
+
+// The stars that the game prints around a word may be typed too.
+fn word_from(text: Str) -> Word {
+  word.parse(text.trim_chars("*")) else fail Mistake {
+    message: "A color word is made of letters, which hyphens or apostrophes may join.",
   }
 }

@@ -1,18 +1,20 @@
 // Turns each line that the player types into the lines of a reply.
 import ./command { Command }
-import ./flock { Flock }
+import ./hills { ShepherdName }
 import ./narrator
 import ./page { Page }
+import ./speech
+import ./valley { Valley }
 
-pub type Game { flock: Flock, has_swatches: Bool, pub readonly is_over: Bool = false }
+pub type Game { valley: Valley, has_swatches: Bool, pub readonly is_over: Bool = false }
 
-pub fn Game.new(has_swatches: Bool) -> Game { Game { flock: Flock(), has_swatches } }
+pub fn Game.new(has_swatches: Bool) -> Game { Game { valley: Valley(), has_swatches } }
 
 pub fn Game.opening(self) -> List<Text> {
   var page = Page(@has_swatches)
   page.line("SHEPHERDS' WORDS FOR COLOR")
   page.line("")
-  narrator.show_flock(edit page, @flock)
+  narrator.show_flock(edit page, @valley.flock)
   page.lines
 }
 
@@ -29,9 +31,23 @@ pub fn Game.reply(edit self, line: [u8]) -> List<Text> {
 
 fn Game.play(edit self, order: Command, edit page: Page) {
   match order {
-    :flock => narrator.show_flock(edit page, @flock)
+    :flock => narrator.show_flock(edit page, @valley.flock)
+    :name(sheep, word) => {
+      hearers = @valley.name(sheep, word)
+      speech.show_naming(edit page, hearers, @valley.flock.sheep(sheep), word)
+    }
+    :tell(name, sheep, word) => {
+      @valley.tell(name, sheep, word)
+      speech.show_naming(edit page, [name], @valley.flock.sheep(sheep), word)
+    }
+    :ask(name, word) => speech.show_fetch(edit page, name, word, @valley.ask(name, word))
+    :ask_everyone(word) => for name in ShepherdName.all {
+      speech.show_fetch(edit page, name, word, @valley.ask(name, word))
+    }
+    :recall(name, none) => speech.show_vocabulary(edit page, @valley.shepherd(name))
+    :recall(name, some(word)) => speech.show_recall(edit page, @valley.shepherd(name), word)
     :bump(a, b) => {
-      (first, second) = @flock.bump(a, b)
+      (first, second) = @valley.bump(a, b)
       narrator.show_bump(edit page, first, second)
     }
     :help => for line in command.help_lines() { page.line(line) }

@@ -1,12 +1,13 @@
 // Tells the player what can be seen on the hills.
 import ./flock { Change, Flock }
-import ./hills { Hill }
-import ./page { Page }
+import ./hills { Hill, ShepherdName }
+import ./page { Page, listed }
 import ./palette
 
 pub fn show_flock(edit page: Page, flock: Flock) {
   for hill in Hill.all {
-    page.line(hill.title)
+    keepers = ShepherdName.all.filter(name => name.hill == hill).map(name => name.title)
+    page.line("{hill.title}, kept by {listed(keepers)}")
     for sheep in flock.grazing_on(hill) {
       fleece = sheep.fleece
       dyes = "red {amount(fleece.red)}  yellow {amount(fleece.yellow)}  blue {amount(fleece.blue)}"

@@ -42,6 +42,9 @@ table name_at(red: Level, yellow: Level, blue: Level) -> Str {
   2 | 2 | 2 => "black"
 }
 
+// The amounts of red, yellow and blue, as in "95/10/5".
+pub fn dyes(color: Color) -> Text { "{color.red}/{color.yellow}/{color.blue}" }
+
 // The main way in which `color` differs from `other`, as in "bluer".
 pub fn comparative(color: Color, other: Color) -> Str {
   red = color.red - other.red

@@ -1,0 +1,26 @@
+// Plays the lines in a new game, and returns the reply to the last.
+fn last_reply(lines: [Str]) -> Text {
+  var game = Game(has_swatches: false), reply = List<Text>()
+  for line in lines { reply = game.reply(line) }
+  reply.join("\n")
+}
+
+test "a shepherd fetches by a word that they know, and doesn't repeat one that they don't" {
+  expect last_reply(["name gussie ember", "ask ada for ember"])
+    == "Ada brings Gussie (red). \"There. That's *ember* as I was taught it.\""
+  expect last_reply(["name gussie ember", "ask dunn for ember"])
+    == "Dunn looks puzzled. \"Never heard it.\""
+  expect last_reply(["ask dunn for ember", "recall dunn"])
+    == "Dunn thinks. \"I've no words for color yet.\""
+}
+
+test "a shepherd recalls each fleece as it was when they saw it" {
+  expect last_reply([
+    "name gussie ember", "bump gussie pip", "tell ada hob ember", "recall ada ember",
+  ]) == """
+    Ada thinks back. "These were *ember*, as they looked then."
+      day 1   Gussie  red       95/10/5     "You told me."
+      day 1   Hob     orange    70/90/0     "You told me."
+    So Ada pictures vermilion (82/50/2).
+    """
+}

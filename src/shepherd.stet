@@ -1,0 +1,53 @@
+// One shepherd's vocabulary. Only this module can add to it, and each method that does says how.
+import ./flock { Flock, Sheep }
+import ./hills { SheepName, ShepherdName }
+import ./sense { Example, Sense, fits_at_least_as_well }
+import ./word { Word }
+
+pub type Shepherd { pub readonly name: ShepherdName, pub readonly senses: Map<Word, Sense> }
+
+pub fn Shepherd.new(name: ShepherdName) -> Shepherd {
+  claim result.name == name and result.senses.is_empty()
+
+  Shepherd { name, senses: Map() }
+}
+
+pub fn Shepherd.knows(self, word: Word) -> Bool { @senses.has(word) }
+
+// Hears the word while looking at a sheep.
+pub fn Shepherd.hear(edit self, word: Word, example: Example) {
+  claim @senses.get(word) is some(sense) and sense.examples.last() == example
+  claim every other: Word {
+    if other != word { @senses.get(other) == (old @senses).get(other) }
+  }
+
+  if edit @senses.get(word) is some(sense) {
+    sense.admit(example)
+  } else {
+    @senses[word] = Sense(example)
+  }
+}
+
+// How well the sheep that was fetched fits the word, in the shepherd's own view.
+pub type Confidence = sure | passable | doubtful
+
+pub data Fetched { sheep: Sheep, confidence: Confidence }
+
+// Looks over the whole flock. Returns none for a word that the shepherd doesn't know.
+pub fn Shepherd.fetch(self, word: Word, flock: Flock) -> Fetched? {
+  claim (result is none) == not @knows(word)
+  claim if result is some(fetched) and @senses.get(word) is some(sense) {
+    fetched.sheep == flock.sheep(fetched.sheep.name) and every other: SheepName {
+      fits_at_least_as_well(sense, fetched.sheep.fleece, flock.sheep(other).fleece)
+    }
+  }
+
+  sense = try @senses.get(word)
+  sheep = sense.closest(flock.everyone())
+  Fetched { sheep, confidence: confidence(sense, sheep) }
+}
+
+fn confidence(sense: Sense, sheep: Sheep) -> Confidence {
+  if not sense.covers(sheep.fleece) { return :doubtful }
+  if sense.heart().distance(sheep.fleece) <= 12 { :sure } else { :passable }
+}

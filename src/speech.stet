@@ -1,0 +1,101 @@
+// What the shepherds say. Their speech is in double quotes, and names no color except by a color
+// word, which is between stars.
+import ./flock { Sheep }
+import ./hills { ShepherdName }
+import ./page { Page, listed }
+import ./palette { dyes }
+import ./sense { Example, Source }
+import ./shepherd { Confidence, Fetched, Shepherd }
+import ./word { Word }
+
+pub fn starred(word: Word) -> Text { "*{word}*" }
+
+table puzzled(name: ShepherdName) -> Str {
+  :ada  => "That's no word of mine. Show me one, and I'll know it."
+  :bram => "Is that a color, or something that ails them?"
+  :cora => "Ooh, that's new. Which one is it?"
+  :dunn => "Never heard it."
+  :edda => "Forty years on this moor, and nobody has said that to me."
+  :finn => "Is that what they say down your way? You'll have to point."
+}
+
+fn boast(name: ShepherdName, confidence: Confidence, word: Text) -> Text {
+  match (name, confidence) {
+    (:ada, :sure) => "There. That's {word} as I was taught it."
+    (:ada, :passable) => "Not the best {word} I've seen, but it counts."
+    (:ada, :doubtful) => "Strictly, none of them is {word} today. This is the nearest."
+    (:bram, :sure) => "As {word} as the day is long."
+    (:bram, :passable) => "That's {word}, if you squint."
+    (:bram, :doubtful) => "If that's {word}, I'm a goat. But it's the best we have."
+    (:cora, :sure) => "Oh, that's a lovely {word}!"
+    (:cora, :passable) => "It's {word} in spirit."
+    (:cora, :doubtful) => "Perhaps it's {word} underneath?"
+    (:dunn, :sure) => "Aye. That's {word}."
+    (:dunn, :passable) => "It'll pass for {word}."
+    (:dunn, :doubtful) => "No {word} left. Have this."
+    (:edda, :sure) => "I'd know {word} in a fog."
+    (:edda, :passable) => "It's what goes for {word} these days."
+    (:edda, :doubtful) => "You don't get a proper {word} any more."
+    (:finn, :sure) => "Found it! That's {word}, that is."
+    (:finn, :passable) => "This one's {word}. I think. Isn't it?"
+    (:finn, :doubtful) => "I looked everywhere for {word}. Will this do?"
+  }
+}
+
+pub fn show_fetch(edit page: Page, name: ShepherdName, word: Word, answer: Fetched?) {
+  fetched = answer else return show_puzzled(edit page, name)
+  brought = "{fetched.sheep.name.title} ({page.shade(fetched.sheep.fleece)})"
+  page.say("{name.title} brings {brought}. \"{boast(name, fetched.confidence, starred(word))}\"")
+}
+
+fn show_puzzled(edit page: Page, name: ShepherdName) {
+  page.say("{name.title} looks puzzled. \"{puzzled(name)}\"")
+}
+
+pub fn show_naming(edit page: Page, hearers: [ShepherdName], sheep: Sheep, word: Word) {
+  who = listed(hearers.map(name => name.title))
+  looks = if hearers.size == 1 { "takes" } else { "take" }
+  page.say(
+    "You call {sheep.name.title} ({page.shade(sheep.fleece)}) {starred(word)}. "
+      + "{who} {looks} a good look."
+  )
+}
+
+pub fn show_recall(edit page: Page, shepherd: Shepherd, word: Word) {
+  sense = shepherd.senses.get(word) else return show_puzzled(edit page, shepherd.name)
+  page.say(
+    "{shepherd.name.title} thinks back. \"These were {starred(word)}, as they looked then.\""
+  )
+  for example in sense.examples { show_example(edit page, example) }
+  if not sense.counterexamples.is_empty() {
+    page.say("\"And these were not.\"")
+    for example in sense.counterexamples { show_example(edit page, example) }
+  }
+
+  page.say("So {shepherd.name.title} pictures {page.shade(sense.heart())} ({dyes(sense.heart())}).")
+}
+
+fn show_example(edit page: Page, example: Example) {
+  day = "day {example.day}".pad_end(7)
+  fleece = "{page.shade_cell(example.fleece)} {dyes(example.fleece).pad_end(11)}"
+  page.line("  {day} {example.sheep.title.pad_end(7)} {fleece} \"{credit(example.source)}\"")
+}
+
+fn credit(source: Source) -> Text {
+  match source {
+    :player => "You told me."
+    :neighbor(name) => "{name.title} showed me at the gate."
+    :own_eye => "I judged that myself."
+  }
+}
+
+pub fn show_vocabulary(edit page: Page, shepherd: Shepherd) {
+  words = shepherd.senses.map((word, _) => starred(word))
+  answer = if words.is_empty() {
+    "I've no words for color yet."
+  } else {
+    "I know {words.join(", ")}."
+  }
+
+  page.say("{shepherd.name.title} thinks. \"{answer}\"")
+}
