@@ -9,6 +9,8 @@ pub type Command =
   | tell(ShepherdName, SheepName, Word)
   | ask(ShepherdName, Word)
   | ask_everyone(Word)
+  | yes
+  | no(meant: SheepName?)
   | recall(ShepherdName, Word?)
   | bump(SheepName, SheepName)
   | help
@@ -22,6 +24,8 @@ table Verb | usage: Str                 | purpose: Str {
   name     | "name SHEEP WORD"          | "name a fleece, for that hill's shepherds to hear"
   tell     | "tell SHEPHERD SHEEP WORD" | "the same, but for any one shepherd's ears"
   ask      | "ask SHEPHERD for WORD"    | "have a sheep fetched (or: ask all for WORD)"
+  yes      | "yes"                      | "that's the sheep you wanted"
+  no       | "no [SHEEP]"               | "it isn't, and this is the one you meant"
   recall   | "recall SHEPHERD [WORD]"   | "hear their words, or the sheep behind one"
   bump     | "bump SHEEP SHEEP"         | "nudge two sheep together"
   help     | "help"                     | "show this list"
@@ -47,6 +51,9 @@ pub fn parse(line: [u8]) -> Command? {
     (:tell, [who, sheep, said]) | (:tell, [who, sheep, "is", said]) =>
       :tell(shepherd_named(who), sheep_named(sheep), word_from(said))
     (:ask, [who, said]) | (:ask, [who, "for", said]) => parse_ask(who, word_from(said))
+    (:yes, []) => :yes
+    (:no, []) => :no(none)
+    (:no, [meant]) | (:no, ["i", "meant", meant]) => :no(sheep_named(meant))
     (:recall, [who]) => :recall(shepherd_named(who), none)
     (:recall, [who, said]) => :recall(shepherd_named(who), word_from(said))
     (:bump, [a, b]) => parse_bump(sheep_named(a), sheep_named(b))

@@ -2,6 +2,7 @@ expect parse(each("ask Ada for *Ember*", "ask ada ember")) == :ask(:ada, "ember"
 expect parse("ask all for ember") == :ask_everyone("ember")
 expect parse("tell ada hob is ember") == :tell(:ada, :hob, "ember")
 expect parse(each("name hob 42", "name hob *", "ask hob for ember")) fails Mistake { .. }
+expect parse(each("no pip", "No, I meant Pip")) == :no(:pip)
 expect parse("  Bump HOB, pip ") == :bump(:hob, :pip)
 expect parse(" \t") is none
 expect parse("bump hob") fails Mistake { message: "Say it like this: bump SHEEP SHEEP" }

@@ -1,6 +1,5 @@
 // Turns each line that the player types into the lines of a reply.
 import ./command { Command }
-import ./hills { ShepherdName }
 import ./narrator
 import ./page { Page }
 import ./speech
@@ -25,7 +24,10 @@ pub fn Game.reply(edit self, line: [u8]) -> List<Text> {
     return page.lines
   }
 
-  if parsed is some(order) { @play(order, edit page) }
+  if parsed is some(order) {
+    @play(order, edit page) catch misstep { page.say(misstep.message) }
+  }
+
   page.lines
 }
 
@@ -41,8 +43,16 @@ fn Game.play(edit self, order: Command, edit page: Page) {
       speech.show_naming(edit page, [name], @valley.flock.sheep(sheep), word)
     }
     :ask(name, word) => speech.show_fetch(edit page, name, word, @valley.ask(name, word))
-    :ask_everyone(word) => for name in ShepherdName.all {
-      speech.show_fetch(edit page, name, word, @valley.ask(name, word))
+    :ask_everyone(word) => for (name, answer) in @valley.ask_everyone(word) {
+      speech.show_fetch(edit page, name, word, answer)
+    }
+    :yes => {
+      (request, lesson) = @valley.say_yes()
+      speech.show_lesson(edit page, request, lesson)
+    }
+    :no(meant) => {
+      (request, lesson) = @valley.say_no(meant)
+      speech.show_lesson(edit page, request, lesson)
     }
     :recall(name, none) => speech.show_vocabulary(edit page, @valley.shepherd(name))
     :recall(name, some(word)) => speech.show_recall(edit page, @valley.shepherd(name), word)

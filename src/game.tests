@@ -24,3 +24,15 @@ test "a shepherd recalls each fleece as it was when they saw it" {
     So Ada pictures vermilion (82/50/2).
     """
 }
+
+test "a wrong sheep is recalled as a counterexample" {
+  lines = ["name gussie ember", "ask bram for ember", "no otto", "recall bram ember"]
+  expect last_reply(lines) == """
+    Bram thinks back. "These were *ember*, as they looked then."
+      day 1   Otto    vermilion 85/55/15    "You told me."
+    "And these were not."
+      day 1   Gussie  red       95/10/5     "You told me."
+    So Bram pictures vermilion (85/55/15).
+    """
+  expect last_reply(["yes"]).starts_with("Nobody is waiting")
+}

@@ -51,3 +51,23 @@ fn confidence(sense: Sense, sheep: Sheep) -> Confidence {
   if not sense.covers(sheep.fleece) { return :doubtful }
   if sense.heart().distance(sheep.fleece) <= 12 { :sure } else { :passable }
 }
+
+// Learns that a sheep doesn't fit a word.
+pub fn Shepherd.hear_refusal(edit self, word: Word, counterexample: Example) {
+  require @knows(word)
+  claim @senses.get(word) is some(sense) and sense.rules_out(counterexample.fleece)
+  claim every other: Word {
+    if other != word { @senses.get(other) == (old @senses).get(other) }
+  }
+
+  edit sense = @senses.get(word) else panic("the word is known")
+  sense.refuse(counterexample)
+}
+
+// A refused sheep isn't brought straight back, unless the whole flock is ruled out.
+pub proof fn refusal_sticks(shepherd: Shepherd, word: Word, flock: Flock, refused: SheepName) {
+  require shepherd.senses.get(word) is some(sense) and sense.rules_out(flock.sheep(refused).fleece)
+  claim if shepherd.fetch(word, flock) is some(fetched) and fetched.sheep.name == refused {
+    every other: SheepName { shepherd.senses[word].rules_out(flock.sheep(other).fleece) }
+  }
+}

@@ -6,6 +6,7 @@ import ./page { Page, listed }
 import ./palette { dyes }
 import ./sense { Example, Source }
 import ./shepherd { Confidence, Fetched, Shepherd }
+import ./valley { Lesson, Request }
 import ./word { Word }
 
 pub fn starred(word: Word) -> Text { "*{word}*" }
@@ -50,6 +51,19 @@ pub fn show_fetch(edit page: Page, name: ShepherdName, word: Word, answer: Fetch
 
 fn show_puzzled(edit page: Page, name: ShepherdName) {
   page.say("{name.title} looks puzzled. \"{puzzled(name)}\"")
+}
+
+pub fn show_lesson(edit page: Page, request: Request, lesson: Lesson) {
+  who = request.shepherd.title
+  word = starred(request.word)
+  page.say(match lesson {
+    :confirmed(sheep) => "{who} nods. \"{sheep.title} is {word}. I'll remember.\""
+    :refused(sheep) => "{who} frowns at {sheep.title}. \"Then {word} is narrower than I thought.\""
+    :corrected(wrong, meant) => "{who} lets {wrong.title} go. \"So {meant.title} is {word}, and {wrong.title} isn't. Well, well.\""
+    :twins(brought, meant) =>
+      "{who} shrugs. \"If {meant.title} is {word}, so is {brought.title}. They're the very same.\""
+    :shown(sheep) => "{who} studies {sheep.title}. \"So that's {word}.\""
+  })
 }
 
 pub fn show_naming(edit page: Page, hearers: [ShepherdName], sheep: Sheep, word: Word) {

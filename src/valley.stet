@@ -1,6 +1,6 @@
 // The whole world of one game, and what the player can do in it.
 import arrays
-import ./flock { Change, Flock }
+import ./flock { Change, Flock, Sheep }
 import ./hills { SheepName, ShepherdName }
 import ./sense { Example }
 import ./shepherd { Fetched, Shepherd }
@@ -8,10 +8,14 @@ import ./word { Word }
 
 const shepherd_count = ShepherdName.all.size
 
+// What a shepherd was asked for, and what they brought, which is nothing if they were puzzled.
+pub data Request { shepherd: ShepherdName, word: Word, brought: SheepName? }
+
 pub type Valley {
   pub readonly day: Int = 1,
   pub readonly flock: Flock,
   shepherds: [Shepherd; shepherd_count],  // In the order of ShepherdName.
+  open_request: Request? = none,          // Awaits a yes or a no, until any fleece or word changes.
 }
 
 pub fn Valley.new() -> Valley {
@@ -23,6 +27,7 @@ pub fn Valley.shepherd(self, name: ShepherdName) -> read Shepherd { @shepherds[I
 pub fn Valley.bump(edit self, a: SheepName, b: SheepName) -> (Change, Change) {
   require a != b
 
+  @open_request = none
   @flock.bump(a, b)
 }
 
@@ -36,9 +41,72 @@ pub fn Valley.name(edit self, sheep: SheepName, word: Word) -> List<ShepherdName
 
 // Shows a sheep to one shepherd, out of the others' hearing.
 pub fn Valley.tell(edit self, hearer: ShepherdName, sheep: SheepName, word: Word) {
-  @shepherds[Int(hearer)].hear(word, Example.of(@flock.sheep(sheep), @day, :player))
+  @open_request = none
+  @shepherds[Int(hearer)].hear(word, @pointing_at(sheep))
 }
 
-pub fn Valley.ask(self, name: ShepherdName, word: Word) -> Fetched? {
-  @shepherd(name).fetch(word, @flock)
+fn Valley.pointing_at(self, sheep: SheepName) -> Example {
+  Example.of(@flock.sheep(sheep), @day, :player)
+}
+
+pub fn Valley.ask(edit self, name: ShepherdName, word: Word) -> Fetched? {
+  claim result == old @shepherd(name).fetch(word, @flock)
+  claim identical(@shepherds, old @shepherds)
+
+  answer = @shepherd(name).fetch(word, @flock)
+  @open_request = Request { shepherd: name, word, brought: answer?.sheep.name }
+  answer
+}
+
+// Six sheep at once are only for comparing, so there's no yes or no to give.
+pub fn Valley.ask_everyone(edit self, word: Word) -> List<(ShepherdName, Fetched?)> {
+  answers = ShepherdName.all.map(name => (name, @ask(name, word)))
+  @open_request = none
+  answers
+}
+
+// What a shepherd took from the player's yes or no.
+pub type Lesson =
+  | confirmed(SheepName)
+  | refused(SheepName)
+  | corrected(wrong: SheepName, meant: SheepName)
+  | twins(brought: SheepName, meant: SheepName)  // No color word could tell these two apart.
+  | shown(SheepName)                             // They had been puzzled.
+
+pub table Misstep | message: Str {
+  no_request      | "Nobody is waiting for a yes or a no. Ask one shepherd for a sheep first."
+  nothing_brought | "No sheep was brought. To show the one you meant, say: no SHEEP"
+}
+
+pub fn Valley.say_yes(edit self) -> (Request, Lesson) {
+  request = @open_request else fail Misstep.no_request
+  brought = request.brought else fail Misstep.nothing_brought
+  @tell(request.shepherd, brought, request.word)
+  (request, :confirmed(brought))
+}
+
+pub fn Valley.say_no(edit self, meant: SheepName?) -> (Request, Lesson) {
+  request = @open_request else fail Misstep.no_request
+  lesson = lesson_from_no(
+    request.brought.map(name => @flock.sheep(name)),
+    meant.map(name => @flock.sheep(name)),
+  )
+  if lesson is :refused(wrong) | :corrected(wrong, _) {
+    @shepherds[Int(request.shepherd)].hear_refusal(request.word, @pointing_at(wrong))
+  }
+
+  if meant is some(sheep) { @tell(request.shepherd, sheep, request.word) }
+  @open_request = none
+  (request, lesson)
+}
+
+fn lesson_from_no(brought: Sheep?, meant: Sheep?) -> Lesson {
+  match (brought, meant) {
+    (none, none) => fail Misstep.nothing_brought
+    (none, some(right)) => :shown(right.name)
+    (some(wrong), none) => :refused(wrong.name)
+    (some(wrong), some(right)) if wrong == right => :confirmed(right.name)
+    (some(wrong), some(right)) if wrong.fleece == right.fleece => :twins(wrong.name, right.name)
+    (some(wrong), some(right)) => :corrected(wrong.name, right.name)
+  }
 }

@@ -23,3 +23,42 @@ test "a word stays with the color, and not with the sheep" {
   expect valley.brought_by(:ada, "ember") == :otto
   expect valley.ask(:ada, "ember")?.confidence == :doubtful
 }
+
+test "a refused sheep isn't brought again" (sheep: SheepName, meant: SheepName?) {
+  var valley = Valley()
+  valley.tell(:ada, sheep, "ember")
+  expect valley.brought_by(:ada, "ember") == sheep
+  _ = valley.say_no(meant)
+  expect (valley.brought_by(:ada, "ember") == sheep) == (meant == sheep)
+  if meant is not none { expect valley.brought_by(:ada, "ember") == meant }
+}
+
+test "a puzzled shepherd learns only by being shown a sheep" {
+  var valley = Valley()
+  expect valley.brought_by(:finn, "ember") is none
+  expect valley.say_yes() fails :nothing_brought
+  expect valley.say_no(none) fails :nothing_brought
+  expect not valley.shepherd(:finn).knows("ember")
+  expect valley.say_no(:gussie).1 == :shown(:gussie)
+  expect valley.brought_by(:finn, "ember") == :gussie
+}
+
+test "a yes or a no comes once, and before the fleeces change" {
+  var valley = Valley()
+  valley.tell(:ada, :hob, "ember")
+  _ = valley.ask(:ada, "ember")
+  match each(0..4) {
+    0 => _ = valley.say_yes()
+    1 => _ = valley.say_no(none)
+    2 => _ = valley.bump(:hob, :pip)
+    else => _ = valley.ask_everyone("ember")
+  }
+
+  expect valley.say_yes() fails :no_request
+  expect valley.say_no(:pip) fails :no_request
+}
+
+test "a shade isn't refused when the sheep that was meant has it too" {
+  hob = Flock().sheep(:hob)
+  expect lesson_from_no(hob, Sheep { ..hob, name: :pip }) == :twins(:hob, :pip)
+}
