@@ -11,6 +11,7 @@ pub type Command =
   | ask_everyone(Word)
   | yes
   | no(meant: SheepName?)
+  | describe(SheepName)
   | recall(ShepherdName, Word?)
   | bump(SheepName, SheepName)
   | help
@@ -26,6 +27,7 @@ table Verb | usage: Str                 | purpose: Str {
   ask      | "ask SHEPHERD for WORD"    | "have a sheep fetched (or: ask all for WORD)"
   yes      | "yes"                      | "that's the sheep you wanted"
   no       | "no [SHEEP]"               | "it isn't, and this is the one you meant"
+  describe | "describe SHEEP"           | "have every shepherd say what a fleece is"
   recall   | "recall SHEPHERD [WORD]"   | "hear their words, or the sheep behind one"
   bump     | "bump SHEEP SHEEP"         | "nudge two sheep together"
   help     | "help"                     | "show this list"
@@ -54,6 +56,7 @@ pub fn parse(line: [u8]) -> Command? {
     (:yes, []) => :yes
     (:no, []) => :no(none)
     (:no, [meant]) | (:no, ["i", "meant", meant]) => :no(sheep_named(meant))
+    (:describe, [sheep]) => :describe(sheep_named(sheep))
     (:recall, [who]) => :recall(shepherd_named(who), none)
     (:recall, [who, said]) => :recall(shepherd_named(who), word_from(said))
     (:bump, [a, b]) => parse_bump(sheep_named(a), sheep_named(b))

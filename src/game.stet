@@ -1,5 +1,6 @@
 // Turns each line that the player types into the lines of a reply.
 import ./command { Command }
+import ./hills { ShepherdName }
 import ./narrator
 import ./page { Page }
 import ./speech
@@ -53,6 +54,12 @@ fn Game.play(edit self, order: Command, edit page: Page) {
     :no(meant) => {
       (request, lesson) = @valley.say_no(meant)
       speech.show_lesson(edit page, request, lesson)
+    }
+    :describe(sheep) => {
+      narrator.show_gathering(edit page, @valley.flock.sheep(sheep))
+      for name in ShepherdName.all {
+        speech.show_description(edit page, @valley.describe(name, sheep))
+      }
     }
     :recall(name, none) => speech.show_vocabulary(edit page, @valley.shepherd(name))
     :recall(name, some(word)) => speech.show_recall(edit page, @valley.shepherd(name), word)

@@ -36,3 +36,20 @@ test "a wrong sheep is recalled as a counterexample" {
     """
   expect last_reply(["yes"]).starts_with("Nobody is waiting")
 }
+
+test "everyone describes a sheep in their own words" {
+  expect last_reply([
+    "tell cora gussie ember",
+    "tell dunn gussie ember",
+    "tell edda otto fox",
+    "describe otto",
+  ]) == """
+    The shepherds gather round Otto (vermilion).
+      Ada: "I've no word for Otto."
+      Bram: "I've no word for Otto."
+      Cora coins a word: "Otto isn't true *ember*. Call it *mud-ember*."
+      Dunn stretches a word: "Otto is *ember*. Near enough."
+      Edda: "Otto is *fox*."
+      Finn: "I've no word for Otto."
+    """
+}

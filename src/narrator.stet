@@ -1,5 +1,5 @@
 // Tells the player what can be seen on the hills.
-import ./flock { Change, Flock }
+import ./flock { Change, Flock, Sheep }
 import ./hills { Hill, ShepherdName }
 import ./page { Page, listed }
 import ./palette
@@ -17,6 +17,10 @@ pub fn show_flock(edit page: Page, flock: Flock) {
 }
 
 fn amount(dye: Int) -> Text { "{dye}".pad_start(3) }
+
+pub fn show_gathering(edit page: Page, sheep: Sheep) {
+  page.say("The shepherds gather round {sheep.name.title} ({page.shade(sheep.fleece)}).")
+}
 
 pub fn show_bump(edit page: Page, a: Change, b: Change) {
   page.say(

@@ -8,8 +8,8 @@ import ./hills { SheepName, ShepherdName }
 // the older ones is what lets a word drift with the flock.
 pub const memory = 6
 
-// How far beyond its furthest example a word is still taken to apply.
-const margin = 16
+// How far a word is taken to apply, on the strength of a single example.
+const least_reach = 20
 
 // Who tied the word to the sheep.
 pub type Source = player | neighbor(ShepherdName) | own_eye
@@ -51,7 +51,7 @@ pub fn Sense.heart(self) -> Color {
 pub fn Sense.reach(self) -> Int {
   heart = @heart()
   furthest = @examples.map(example => heart.distance(example.fleece)).max()
-  margin + (furthest else panic("a sense always has an example"))
+  max(least_reach, furthest else panic("a sense always has an example"))
 }
 
 // A counterexample rules out its own shade, and any that's more like it than like every example.
@@ -62,10 +62,11 @@ pub fn Sense.rules_out(self, color: Color) -> Bool {
   })
 }
 
-// How far the color lies outside the word's reach. It's negative well inside.
-pub fn Sense.excess(self, color: Color) -> Int { @heart().distance(color) - @reach() }
+pub fn Sense.covers(self, color: Color) -> Bool {
+  not @rules_out(color) and @heart().distance(color) <= @reach()
+}
 
-pub fn Sense.covers(self, color: Color) -> Bool { not @rules_out(color) and @excess(color) <= 0 }
+pub fn Sense.has_example(self, color: Color) -> Bool { @examples.any(it => it.fleece == color) }
 
 // Returns the sheep that best fits the word, and the first of them if there's a tie.
 pub fn Sense.closest(self, candidates: [Sheep]) -> Sheep {

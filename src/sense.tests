@@ -13,13 +13,13 @@ fn pen(fleeces: [Color]) -> List<Sheep> {
 test "one example is generalized to the shades near it" {
   sense = Sense(shown(dyed(80, 0, 0)))
   expect sense.heart() == dyed(80, 0, 0)
-  expect sense.covers(dyed(80, 16, 0)) and not sense.covers(dyed(80, 17, 0))
+  expect sense.covers(dyed(80, 20, 0)) and not sense.covers(dyed(80, 21, 0))
 }
 
 test "a second example stretches the word over the shades between" {
   var sense = Sense(shown(dyed(80, 0, 0)))
   sense.admit(shown(dyed(80, 80, 0), :own_eye))
-  expect sense.heart() == dyed(80, 20, 0) and sense.reach() == 76
+  expect sense.heart() == dyed(80, 20, 0) and sense.reach() == 60
   expect sense.covers(dyed(80, 50, 0))
 }
 
@@ -53,7 +53,7 @@ test "the heart lies among the examples, and the word reaches them all" (sense: 
   heart = sense.heart()
   expect sense.examples.any(it => it.fleece.red <= heart.red)
   expect sense.examples.any(it => it.fleece.red >= heart.red)
-  expect sense.examples.all(it => sense.excess(it.fleece) < 0)
+  expect sense.examples.all(it => heart.distance(it.fleece) <= sense.reach())
 }
 
 test "whatever a word meant, insisting brings it round" (start: Sense, fleece: Color) {

@@ -1,6 +1,7 @@
 // One shepherd's vocabulary. Only this module can add to it, and each method that does says how.
 import ./flock { Flock, Sheep }
 import ./hills { SheepName, ShepherdName }
+import ./judgment { Remark, is_sayable, judge }
 import ./sense { Example, Sense, fits_at_least_as_well }
 import ./word { Word }
 
@@ -14,8 +15,8 @@ pub fn Shepherd.new(name: ShepherdName) -> Shepherd {
 
 pub fn Shepherd.knows(self, word: Word) -> Bool { @senses.has(word) }
 
-// Hears the word while looking at a sheep.
-pub fn Shepherd.hear(edit self, word: Word, example: Example) {
+// Ties the word to a sheep that the shepherd is looking at.
+pub fn Shepherd.learn(edit self, word: Word, example: Example) {
   claim @senses.get(word) is some(sense) and sense.examples.last() == example
   claim every other: Word {
     if other != word { @senses.get(other) == (old @senses).get(other) }
@@ -26,6 +27,35 @@ pub fn Shepherd.hear(edit self, word: Word, example: Example) {
   } else {
     @senses[word] = Sense(example)
   }
+}
+
+// Says what a sheep is, and remembers having said so. A coinage takes its shade away from the
+// words that it was made of, which narrows them.
+pub fn Shepherd.describe(edit self, sheep: Sheep, day: Int) -> Remark {
+  claim is_sayable(result, old @senses)
+  claim every word: Word {
+    @knows(word) == ((old self).knows(word) or result.coinage() == word)
+  }
+
+  remark = judge(@name, @senses, sheep.fleece)
+  example = Example.of(sheep, day, :own_eye)
+  match remark {
+    :plain(word) | :stretched(word) => if not @senses[word].has_example(sheep.fleece) {
+      @learn(word, example)
+    }
+    :blended(coinage, nearer, further) => {
+      @narrow(nearer, example)
+      @narrow(further, example)
+      @learn(coinage, example)
+    }
+    :shaded(coinage, parent) => {
+      @narrow(parent, example)
+      @learn(coinage, example)
+    }
+    :wordless => {}
+  }
+
+  remark
 }
 
 // How well the sheep that was fetched fits the word, in the shepherd's own view.
@@ -53,7 +83,7 @@ fn confidence(sense: Sense, sheep: Sheep) -> Confidence {
 }
 
 // Learns that a sheep doesn't fit a word.
-pub fn Shepherd.hear_refusal(edit self, word: Word, counterexample: Example) {
+pub fn Shepherd.narrow(edit self, word: Word, counterexample: Example) {
   require @knows(word)
   claim @senses.get(word) is some(sense) and sense.rules_out(counterexample.fleece)
   claim every other: Word {

@@ -6,7 +6,7 @@ import ./page { Page, listed }
 import ./palette { dyes }
 import ./sense { Example, Source }
 import ./shepherd { Confidence, Fetched, Shepherd }
-import ./valley { Lesson, Request }
+import ./valley { Description, Lesson, Request }
 import ./word { Word }
 
 pub fn starred(word: Word) -> Text { "*{word}*" }
@@ -51,6 +51,34 @@ pub fn show_fetch(edit page: Page, name: ShepherdName, word: Word, answer: Fetch
 
 fn show_puzzled(edit page: Page, name: ShepherdName) {
   page.say("{name.title} looks puzzled. \"{puzzled(name)}\"")
+}
+
+pub fn show_description(edit page: Page, description: Description) {
+  who = description.shepherd.title
+  sheep = description.sheep.name.title
+  page.say(
+    text: match description.remark {
+      :plain(word) => "{who}: \"{sheep} is {starred(word)}.\""
+      :stretched(word) =>
+        "{who} stretches a word: \"{stretch(description.shepherd, sheep, starred(word))}\""
+      :blended(coinage, nearer, further) => "{who} coins a word: \"{sheep} isn't quite {starred(nearer)}, nor {starred(further)}. I'd say {starred(coinage)}.\""
+      :shaded(coinage, parent) =>
+        "{who} coins a word: \"{sheep} isn't true {starred(parent)}. Call it {starred(coinage)}.\""
+      :wordless => "{who}: \"I've no word for {sheep}.\""
+    },
+    indent: 2,
+  )
+}
+
+fn stretch(name: ShepherdName, sheep: Str, word: Text) -> Text {
+  match name {
+    :ada => "I suppose {sheep} must count as {word}."
+    :bram => "{sheep}? Oh, {word}. Most things are."
+    :cora => "There's something {word} about {sheep} today."
+    :dunn => "{sheep} is {word}. Near enough."
+    :edda => "In this light, even {sheep} is {word}."
+    :finn => "Could {sheep} be {word}? I'm going to say so."
+  }
 }
 
 pub fn show_lesson(edit page: Page, request: Request, lesson: Lesson) {

@@ -2,6 +2,7 @@
 import arrays
 import ./flock { Change, Flock, Sheep }
 import ./hills { SheepName, ShepherdName }
+import ./judgment { Remark }
 import ./sense { Example }
 import ./shepherd { Fetched, Shepherd }
 import ./word { Word }
@@ -42,7 +43,7 @@ pub fn Valley.name(edit self, sheep: SheepName, word: Word) -> List<ShepherdName
 // Shows a sheep to one shepherd, out of the others' hearing.
 pub fn Valley.tell(edit self, hearer: ShepherdName, sheep: SheepName, word: Word) {
   @open_request = none
-  @shepherds[Int(hearer)].hear(word, @pointing_at(sheep))
+  @shepherds[Int(hearer)].learn(word, @pointing_at(sheep))
 }
 
 fn Valley.pointing_at(self, sheep: SheepName) -> Example {
@@ -63,6 +64,15 @@ pub fn Valley.ask_everyone(edit self, word: Word) -> List<(ShepherdName, Fetched
   answers = ShepherdName.all.map(name => (name, @ask(name, word)))
   @open_request = none
   answers
+}
+
+// What a shepherd said of a sheep.
+pub data Description { shepherd: ShepherdName, sheep: Sheep, remark: Remark }
+
+pub fn Valley.describe(edit self, name: ShepherdName, sheep_name: SheepName) -> Description {
+  @open_request = none
+  sheep = @flock.sheep(sheep_name)
+  Description { shepherd: name, sheep, remark: @shepherds[Int(name)].describe(sheep, @day) }
 }
 
 // What a shepherd took from the player's yes or no.
@@ -92,7 +102,7 @@ pub fn Valley.say_no(edit self, meant: SheepName?) -> (Request, Lesson) {
     meant.map(name => @flock.sheep(name)),
   )
   if lesson is :refused(wrong) | :corrected(wrong, _) {
-    @shepherds[Int(request.shepherd)].hear_refusal(request.word, @pointing_at(wrong))
+    @shepherds[Int(request.shepherd)].narrow(request.word, @pointing_at(wrong))
   }
 
   if meant is some(sheep) { @tell(request.shepherd, sheep, request.word) }

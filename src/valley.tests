@@ -1,3 +1,5 @@
+import ./color { Color }
+
 fn Valley.brought_by(edit self, name: ShepherdName, word: Word) -> SheepName? {
   @ask(name, word)?.sheep.name
 }
@@ -61,4 +63,21 @@ test "a yes or a no comes once, and before the fleeces change" {
 test "a shade isn't refused when the sheep that was meant has it too" {
   hob = Flock().sheep(:hob)
   expect lesson_from_no(hob, Sheep { ..hob, name: :pip }) == :twins(:hob, :pip)
+}
+
+test "a coinage fetches its sheep, narrows its parent, and is the coiner's alone" {
+  var valley = Valley()
+  _ = valley.name(:gussie, "ember")
+  expect valley.describe(:ada, :juno).remark == :shaded("frost-ember", "ember")
+  expect valley.brought_by(:ada, "frost-ember") == :juno
+  expect valley.shepherd(:ada).senses["ember"].rules_out(valley.flock.sheep(:juno).fleece)
+  expect not valley.shepherd(:bram).knows("frost-ember")
+}
+
+test "a stretched word moves toward the sheep, once" {
+  var valley = Valley()
+  valley.tell(:dunn, :gussie, "ember")
+  expect valley.describe(:dunn, :otto).remark == :stretched("ember")
+  expect valley.describe(:dunn, :otto).remark == :plain("ember")
+  expect valley.shepherd(:dunn).senses["ember"].heart() == Color { red: 92, yellow: 21, blue: 7 }
 }

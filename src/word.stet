@@ -21,6 +21,10 @@ fn is_syllables(part: Str) -> Bool {
     )
 }
 
+pub fn compound(first: Word, second: Word) -> Word { "{first}-{second}" }
+
+pub fn is_compound(word: Word) -> Bool { word.contains("-") }
+
 expect parse("ember-moss") == "ember-moss" and parse("o'dusk") == "o'dusk"
 expect parse("ble\u{301}") == "bl\u{e9}" and parse("नीला") == "नीला"
 expect parse(each("", "-ember", "ember-", "a--b", "r2", "*x*", "a\u{1b}b", "\u{301}")) is none
