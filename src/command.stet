@@ -14,6 +14,7 @@ pub type Command =
   | describe(SheepName)
   | recall(ShepherdName, Word?)
   | bump(SheepName, SheepName)
+  | evening
   | help
   | quit
 
@@ -30,6 +31,7 @@ table Verb | usage: Str                 | purpose: Str {
   describe | "describe SHEEP"           | "have every shepherd say what a fleece is"
   recall   | "recall SHEPHERD [WORD]"   | "hear their words, or the sheep behind one"
   bump     | "bump SHEEP SHEEP"         | "nudge two sheep together"
+  evening  | "evening"                  | "end the day, and listen at the gates"
   help     | "help"                     | "show this list"
   quit     | "quit"                     | "go home"
 }
@@ -60,6 +62,7 @@ pub fn parse(line: [u8]) -> Command? {
     (:recall, [who]) => :recall(shepherd_named(who), none)
     (:recall, [who, said]) => :recall(shepherd_named(who), word_from(said))
     (:bump, [a, b]) => parse_bump(sheep_named(a), sheep_named(b))
+    (:evening, []) => :evening
     (:help, _) => :help
     (:quit, []) => :quit
     else => fail Mistake { message: "Say it like this: {verb.usage}" }

@@ -8,7 +8,9 @@ import ./valley { Valley }
 
 pub type Game { valley: Valley, has_swatches: Bool, pub readonly is_over: Bool = false }
 
-pub fn Game.new(has_swatches: Bool) -> Game { Game { valley: Valley(), has_swatches } }
+pub fn Game.new(seed: u64, has_swatches: Bool) -> Game {
+  Game { valley: Valley(seed), has_swatches }
+}
 
 pub fn Game.opening(self) -> List<Text> {
   var page = Page(@has_swatches)
@@ -67,6 +69,7 @@ fn Game.play(edit self, order: Command, edit page: Page) {
       (first, second) = @valley.bump(a, b)
       narrator.show_bump(edit page, first, second)
     }
+    :evening => speech.show_evening(edit page, @valley.end_day())
     :help => for line in command.help_lines() { page.line(line) }
     :quit => {
       page.say("You latch the gate and go home.")

@@ -1,6 +1,6 @@
 // Plays the lines in a new game, and returns the reply to the last.
 fn last_reply(lines: [Str]) -> Text {
-  var game = Game(has_swatches: false), reply = List<Text>()
+  var game = Game(seed: 1, has_swatches: false), reply = List<Text>()
   for line in lines { reply = game.reply(line) }
   reply.join("\n")
 }

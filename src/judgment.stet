@@ -31,7 +31,7 @@ pub spec fn is_sayable(remark: Remark, senses: Map<Word, Sense>) -> Bool {
 }
 
 // How far from a word's heart each shepherd will stretch it, before coining a new one.
-table boldness(name: ShepherdName) -> Int {
+pub table boldness(name: ShepherdName) -> Int {
   :ada  => 26
   :bram => 42
   :cora => 24

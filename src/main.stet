@@ -4,6 +4,7 @@ import ./game { Game }
 
 // Invent color words with hill shepherds. Type help in the game for its commands.
 data Options {
+  seed: u64?,               // the same seed and commands give the same game
   color: Swatches = :auto,  // whether to show swatches of color
 }
 
@@ -26,7 +27,8 @@ fn has_swatches(choice: Swatches) -> Bool {
 }
 
 fn play(options: Options) {
-  var game = Game(has_swatches(options.color)), input = io.stdin()
+  seed = options.seed else u64(Random.below(1_000_000))
+  var game = Game(seed, has_swatches(options.color)), input = io.stdin()
   print(game.opening())
   while not game.is_over {
     // The end of the input is the player going home.

@@ -29,3 +29,12 @@ test "a pipe gets swatches only if it asks" with scenarios {
     expect run_command("--color purple").exit_code == 2
   })
 }
+
+test "a seed repeats a game" with scenarios {
+  with_program(() => {
+    input = "name gussie ember\nname pip dusk\nevening\nevening\nevening\n"
+    first = run_command("--seed 7", input: input)
+    expect run_command("--seed 7", input: input) == first
+    expect run_command("--seed 8", input: input) != first
+  })
+}

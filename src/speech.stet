@@ -6,7 +6,7 @@ import ./page { Page, listed }
 import ./palette { dyes }
 import ./sense { Example, Source }
 import ./shepherd { Confidence, Fetched, Shepherd }
-import ./valley { Description, Lesson, Request }
+import ./valley { Description, Evening, Exchange, Lesson, Request }
 import ./word { Word }
 
 pub fn starred(word: Word) -> Text { "*{word}*" }
@@ -78,6 +78,50 @@ fn stretch(name: ShepherdName, sheep: Str, word: Text) -> Text {
     :dunn => "{sheep} is {word}. Near enough."
     :edda => "In this light, even {sheep} is {word}."
     :finn => "Could {sheep} be {word}? I'm going to say so."
+  }
+}
+
+pub fn show_evening(edit page: Page, evening: Evening) {
+  if evening.descriptions.is_empty() {
+    return page.say(
+      "The shepherds lean on the gates. With no words for color, they discuss the rain."
+    )
+  }
+
+  page.line("The shepherds count their sheep.")
+  for description in evening.descriptions { show_description(edit page, description) }
+  page.line(
+    if evening.exchanges.is_empty() {
+      "Nobody has news at the gates."
+    } else {
+      "They meet at the gates."
+    }
+  )
+  for exchange in evening.exchanges { show_exchange(edit page, exchange) }
+}
+
+fn show_exchange(edit page: Page, exchange: Exchange) {
+  offer = exchange.offer
+  word = starred(offer.word)
+  answer = match exchange.response {
+    :learned => "\"So that's {word}.\""
+    :persuaded => "\"That too? Very well.\""
+    :quarreled => "\"{scoff(offer.pupil, word)}\""
+    :prefers(own) => "\"We say {starred(own)} on our side.\""
+  }
+
+  lesson = "\"{offer.sheep.name.title} is {word}.\""
+  page.say("{offer.teacher.title}: {lesson} {offer.pupil.title}: {answer}", indent: 2)
+}
+
+fn scoff(name: ShepherdName, word: Text) -> Text {
+  match name {
+    :ada => "That is not what {word} means."
+    :bram => "And I'm the bishop."
+    :cora => "Oh, no. It doesn't feel {word} at all."
+    :dunn => "It is not."
+    :edda => "You want your eyes seeing to."
+    :finn => "But I was so sure it wasn't!"
   }
 }
 

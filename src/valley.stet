@@ -1,7 +1,9 @@
 // The whole world of one game, and what the player can do in it.
 import arrays
+import random
 import ./flock { Change, Flock, Sheep }
-import ./hills { SheepName, ShepherdName }
+import ./gate { Offer, Response, gates }
+import ./hills { Hill, SheepName, ShepherdName }
 import ./judgment { Remark }
 import ./sense { Example }
 import ./shepherd { Fetched, Shepherd }
@@ -16,11 +18,16 @@ pub type Valley {
   pub readonly day: Int = 1,
   pub readonly flock: Flock,
   shepherds: [Shepherd; shepherd_count],  // In the order of ShepherdName.
-  open_request: Request? = none,          // Awaits a yes or a no, until any fleece or word changes.
+  rng: random.Rng,
+  open_request: Request? = none,  // Awaits a yes or a no, until any fleece or word changes.
 }
 
-pub fn Valley.new() -> Valley {
-  Valley { flock: Flock(), shepherds: arrays.map(ShepherdName.all, name => Shepherd(name)) }
+pub fn Valley.new(seed: u64) -> Valley {
+  Valley {
+    flock: Flock(),
+    shepherds: arrays.map(ShepherdName.all, name => Shepherd(name)),
+    rng: random.new(seed),
+  }
 }
 
 pub fn Valley.shepherd(self, name: ShepherdName) -> read Shepherd { @shepherds[Int(name)] }
@@ -119,4 +126,46 @@ fn lesson_from_no(brought: Sheep?, meant: Sheep?) -> Lesson {
     (some(wrong), some(right)) if wrong.fleece == right.fleece => :twins(wrong.name, right.name)
     (some(wrong), some(right)) => :corrected(wrong.name, right.name)
   }
+}
+
+// One lesson at a gate.
+pub data Exchange { offer: Offer, response: Response }
+
+// All that was said at the end of a day.
+pub data Evening { descriptions: List<Description>, exchanges: List<Exchange> }
+
+// Each shepherd who has any words describes one of their sheep, and then the neighbors meet.
+pub fn Valley.end_day(edit self) -> Evening {
+  @open_request = none
+  var descriptions = List<Description>()
+  for name in ShepherdName.all {
+    if @shepherd(name).senses.is_empty() { continue }
+    descriptions.push(@describe(name, @any_sheep_on(name.hill)))
+  }
+
+  exchanges = @meet_at_gates()
+  @day += 1
+  Evening { descriptions, exchanges }
+}
+
+fn Valley.any_sheep_on(edit self, hill: Hill) -> SheepName {
+  sheep = @rng.choice(@flock.grazing_on(hill)) else panic("every hill has sheep")
+  sheep.name
+}
+
+// Every lesson is chosen before any is heard, so a word passes only one gate in an evening.
+fn Valley.meet_at_gates(edit self) -> List<Exchange> {
+  var offers = List<Offer>()
+  for (a, b) in gates {
+    chosen = gate.choose_offer(@shepherds[Int(a)], @shepherds[Int(b)], @flock, edit @rng)
+    if chosen is some(offer) { offers.push(offer) }
+  }
+
+  var exchanges = List<Exchange>()
+  for offer in offers {
+    response = gate.receive(edit @shepherds[Int(offer.pupil)], offer, @day)
+    exchanges.push(Exchange { offer, response })
+  }
+
+  exchanges
 }

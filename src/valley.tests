@@ -5,21 +5,21 @@ fn Valley.brought_by(edit self, name: ShepherdName, word: Word) -> SheepName? {
 }
 
 test "a name is heard only on the sheep's own hill" {
-  var valley = Valley()
+  var valley = Valley(seed: 1)
   expect valley.name(:gussie, "ember") == [:ada, :bram]
   expect valley.brought_by(each(:ada, :bram), "ember") == :gussie
   expect valley.brought_by(each(:cora, :dunn, :edda, :finn), "ember") is none
 }
 
 test "each shepherd goes by what they were shown" {
-  var valley = Valley()
+  var valley = Valley(seed: 1)
   valley.tell(:ada, :pip, "dusk")
   valley.tell(:bram, :quill, "dusk")
   expect valley.brought_by(:ada, "dusk") == :pip and valley.brought_by(:bram, "dusk") == :quill
 }
 
 test "a word stays with the color, and not with the sheep" {
-  var valley = Valley()
+  var valley = Valley(seed: 1)
   _ = valley.name(:gussie, "ember")
   for _ in 0..3 { _ = valley.bump(:gussie, :pip) }
   expect valley.brought_by(:ada, "ember") == :otto
@@ -27,7 +27,7 @@ test "a word stays with the color, and not with the sheep" {
 }
 
 test "a refused sheep isn't brought again" (sheep: SheepName, meant: SheepName?) {
-  var valley = Valley()
+  var valley = Valley(seed: 1)
   valley.tell(:ada, sheep, "ember")
   expect valley.brought_by(:ada, "ember") == sheep
   _ = valley.say_no(meant)
@@ -36,7 +36,7 @@ test "a refused sheep isn't brought again" (sheep: SheepName, meant: SheepName?)
 }
 
 test "a puzzled shepherd learns only by being shown a sheep" {
-  var valley = Valley()
+  var valley = Valley(seed: 1)
   expect valley.brought_by(:finn, "ember") is none
   expect valley.say_yes() fails :nothing_brought
   expect valley.say_no(none) fails :nothing_brought
@@ -46,13 +46,15 @@ test "a puzzled shepherd learns only by being shown a sheep" {
 }
 
 test "a yes or a no comes once, and before the fleeces change" {
-  var valley = Valley()
+  var valley = Valley(seed: 1)
   valley.tell(:ada, :hob, "ember")
   _ = valley.ask(:ada, "ember")
-  match each(0..4) {
+  match each(0..6) {
     0 => _ = valley.say_yes()
     1 => _ = valley.say_no(none)
     2 => _ = valley.bump(:hob, :pip)
+    3 => _ = valley.describe(:ada, :pip)
+    4 => _ = valley.end_day()
     else => _ = valley.ask_everyone("ember")
   }
 
@@ -66,7 +68,7 @@ test "a shade isn't refused when the sheep that was meant has it too" {
 }
 
 test "a coinage fetches its sheep, narrows its parent, and is the coiner's alone" {
-  var valley = Valley()
+  var valley = Valley(seed: 1)
   _ = valley.name(:gussie, "ember")
   expect valley.describe(:ada, :juno).remark == :shaded("frost-ember", "ember")
   expect valley.brought_by(:ada, "frost-ember") == :juno
@@ -75,9 +77,18 @@ test "a coinage fetches its sheep, narrows its parent, and is the coiner's alone
 }
 
 test "a stretched word moves toward the sheep, once" {
-  var valley = Valley()
+  var valley = Valley(seed: 1)
   valley.tell(:dunn, :gussie, "ember")
   expect valley.describe(:dunn, :otto).remark == :stretched("ember")
   expect valley.describe(:dunn, :otto).remark == :plain("ember")
   expect valley.shepherd(:dunn).senses["ember"].heart() == Color { red: 92, yellow: 21, blue: 7 }
+}
+
+test "a word passes one gate in an evening" (seed: u64) {
+  var valley = Valley(seed)
+  valley.tell(:bram, :gussie, "ember")
+  _ = valley.end_day()
+  expect valley.day == 2
+  expect ShepherdName.all.filter(name => valley.shepherd(name).knows("ember"))
+    == [:ada, :bram, :cora]
 }
