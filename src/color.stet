@@ -38,6 +38,15 @@ fn trade(a: Dye, b: Dye) -> (Dye, Dye) {
   (a + moved, b - moved)
 }
 
+// Returns the color of a fleece that has been soaked in a stain, which mostly covers it.
+pub fn soak(fleece: Color, stain: Color) -> Color {
+  dyed(
+    (fleece.red + 3 * stain.red) / 4,
+    (fleece.yellow + 3 * stain.yellow) / 4,
+    (fleece.blue + 3 * stain.blue) / 4,
+  )
+}
+
 pub spec fn is_blend(a: Color, b: Color, new_a: Color, new_b: Color) -> Bool {
   is_fair_trade(a.red, b.red, new_a.red, new_b.red)
     and is_fair_trade(a.yellow, b.yellow, new_a.yellow, new_b.yellow)
@@ -52,4 +61,5 @@ spec fn is_fair_trade(a: Int, b: Int, new_a: Int, new_b: Int) -> Bool {
 }
 
 expect blend(dyed(100, 0, 0), dyed(0, 0, 100)) == (dyed(75, 0, 25), dyed(25, 0, 75))
+expect soak(dyed(100, 0, 0), dyed(0, 0, 100)) == dyed(25, 0, 75)
 expect dyed(0, 0, 0).distance(dyed(100, 100, 100)) == 173

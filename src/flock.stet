@@ -1,6 +1,7 @@
 // The sheep: where each one grazes, and what color it is just now.
 import arrays
-import ./color { Color, blend, dyed, is_blend }
+import random
+import ./color { Color, blend, dyed, is_blend, soak }
 import ./hills { Hill, SheepName }
 
 pub data Sheep { name: SheepName, fleece: Color, hill: Hill }
@@ -43,6 +44,14 @@ pub fn Flock.grazing_on(self, hill: Hill) -> List<Sheep> {
   @everyone().filter(sheep => sheep.hill == hill)
 }
 
+pub fn Flock.any_on(self, hill: Hill, edit rng: random.Rng) -> SheepName {
+  sheep = rng.choice(@grazing_on(hill)) else panic("every hill has four sheep")
+  sheep.name
+}
+
+// Sheep only ever change hills in pairs, so every hill keeps four.
+pub fn Flock.swap_hills(edit self, a: SheepName, b: SheepName) { @hills.swap(Int(a), Int(b)) }
+
 // One sheep's fleece, before and after something happened to it.
 pub data Change { name: SheepName, before: Color, after: Color }
 
@@ -55,6 +64,10 @@ pub fn Flock.bump(edit self, a: SheepName, b: SheepName) -> (Change, Change) {
 
   (new_a, new_b) = blend(@sheep(a).fleece, @sheep(b).fleece)
   (@recolor(a, new_a), @recolor(b, new_b))
+}
+
+pub fn Flock.stain(edit self, name: SheepName, stain: Color) -> Change {
+  @recolor(name, soak(@sheep(name).fleece, stain))
 }
 
 fn Flock.recolor(edit self, name: SheepName, after: Color) -> Change {

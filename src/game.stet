@@ -69,7 +69,12 @@ fn Game.play(edit self, order: Command, edit page: Page) {
       (first, second) = @valley.bump(a, b)
       narrator.show_bump(edit page, first, second)
     }
-    :evening => speech.show_evening(edit page, @valley.end_day())
+    :evening => {
+      speech.show_evening(edit page, @valley.end_day())
+      page.line("")
+      happenings = @valley.start_day()
+      narrator.show_morning(edit page, @valley.day, happenings, @valley.flock)
+    }
     :help => for line in command.help_lines() { page.line(line) }
     :quit => {
       page.say("You latch the gate and go home.")

@@ -1,6 +1,7 @@
 // Tells the player what can be seen on the hills.
 import ./flock { Change, Flock, Sheep }
 import ./hills { Hill, ShepherdName }
+import ./night { Happening }
 import ./page { Page, listed }
 import ./palette
 
@@ -22,10 +23,23 @@ pub fn show_gathering(edit page: Page, sheep: Sheep) {
   page.say("The shepherds gather round {sheep.name.title} ({page.shade(sheep.fleece)}).")
 }
 
-pub fn show_bump(edit page: Page, a: Change, b: Change) {
-  page.say(
-    "{a.name.title} bumps {b.name.title} and {turning(page, a)}; {b.name.title} {turning(page, b)}."
-  )
+pub fn show_bump(edit page: Page, a: Change, b: Change) { page.say(bump_story(page, a, b)) }
+
+fn bump_story(page: Page, a: Change, b: Change) -> Text {
+  "{a.name.title} bumps {b.name.title} and {turning(page, a)}; {b.name.title} {turning(page, b)}."
+}
+
+pub fn show_morning(edit page: Page, day: Int, happenings: [Happening], flock: Flock) {
+  page.line("DAY {day}")
+  for happening in happenings {
+    story = match happening {
+      :bumped(a, b) => bump_story(page, a, b)
+      :stained(change, mishap) => "{change.name.title} {mishap.story} and {turning(page, change)}."
+      :strayed(a, b) => "{a.title} strays to {flock.sheep(a).hill.title}, and {b.title} to {flock.sheep(b).hill.title}."
+    }
+
+    page.say(story, indent: 2)
+  }
 }
 
 // Says how a fleece changed, as in "turns olive" or "turns a shade bluer".

@@ -3,8 +3,9 @@ import arrays
 import random
 import ./flock { Change, Flock, Sheep }
 import ./gate { Offer, Response, gates }
-import ./hills { Hill, SheepName, ShepherdName }
+import ./hills { SheepName, ShepherdName }
 import ./judgment { Remark }
+import ./night { Happening }
 import ./sense { Example }
 import ./shepherd { Fetched, Shepherd }
 import ./word { Word }
@@ -140,17 +141,11 @@ pub fn Valley.end_day(edit self) -> Evening {
   var descriptions = List<Description>()
   for name in ShepherdName.all {
     if @shepherd(name).senses.is_empty() { continue }
-    descriptions.push(@describe(name, @any_sheep_on(name.hill)))
+    descriptions.push(@describe(name, @flock.any_on(name.hill, edit @rng)))
   }
 
   exchanges = @meet_at_gates()
-  @day += 1
   Evening { descriptions, exchanges }
-}
-
-fn Valley.any_sheep_on(edit self, hill: Hill) -> SheepName {
-  sheep = @rng.choice(@flock.grazing_on(hill)) else panic("every hill has sheep")
-  sheep.name
 }
 
 // Every lesson is chosen before any is heard, so a word passes only one gate in an evening.
@@ -168,4 +163,10 @@ fn Valley.meet_at_gates(edit self) -> List<Exchange> {
   }
 
   exchanges
+}
+
+pub fn Valley.start_day(edit self) -> List<Happening> {
+  @open_request = none
+  @day += 1
+  night.pass(edit @flock, edit @rng)
 }

@@ -49,12 +49,13 @@ test "a yes or a no comes once, and before the fleeces change" {
   var valley = Valley(seed: 1)
   valley.tell(:ada, :hob, "ember")
   _ = valley.ask(:ada, "ember")
-  match each(0..6) {
+  match each(0..7) {
     0 => _ = valley.say_yes()
     1 => _ = valley.say_no(none)
     2 => _ = valley.bump(:hob, :pip)
     3 => _ = valley.describe(:ada, :pip)
     4 => _ = valley.end_day()
+    5 => _ = valley.start_day()
     else => _ = valley.ask_everyone("ember")
   }
 
@@ -88,7 +89,6 @@ test "a word passes one gate in an evening" (seed: u64) {
   var valley = Valley(seed)
   valley.tell(:bram, :gussie, "ember")
   _ = valley.end_day()
-  expect valley.day == 2
   expect ShepherdName.all.filter(name => valley.shepherd(name).knows("ember"))
     == [:ada, :bram, :cora]
 }
