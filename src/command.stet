@@ -15,25 +15,27 @@ pub type Command =
   | recall(ShepherdName, Word?)
   | bump(SheepName, SheepName)
   | evening
+  | dictionary(Word?)
   | help
   | quit
 
 // Why a line isn't a command, in words for the player.
 pub data Mistake { message: Text }
 
-table Verb | usage: Str                 | purpose: Str {
-  flock    | "flock"                    | "look at the sheep"
-  name     | "name SHEEP WORD"          | "name a fleece, for that hill's shepherds to hear"
-  tell     | "tell SHEPHERD SHEEP WORD" | "the same, but for any one shepherd's ears"
-  ask      | "ask SHEPHERD for WORD"    | "have a sheep fetched (or: ask all for WORD)"
-  yes      | "yes"                      | "that's the sheep you wanted"
-  no       | "no [SHEEP]"               | "it isn't, and this is the one you meant"
-  describe | "describe SHEEP"           | "have every shepherd say what a fleece is"
-  recall   | "recall SHEPHERD [WORD]"   | "hear their words, or the sheep behind one"
-  bump     | "bump SHEEP SHEEP"         | "nudge two sheep together"
-  evening  | "evening"                  | "end the day, and listen at the gates"
-  help     | "help"                     | "show this list"
-  quit     | "quit"                     | "go home"
+table Verb   | usage: Str                 | purpose: Str {
+  flock      | "flock"                    | "look at the sheep"
+  name       | "name SHEEP WORD"          | "name a fleece, for that hill's shepherds to hear"
+  tell       | "tell SHEPHERD SHEEP WORD" | "the same, but for any one shepherd's ears"
+  ask        | "ask SHEPHERD for WORD"    | "have a sheep fetched (or: ask all for WORD)"
+  yes        | "yes"                      | "that's the sheep you wanted"
+  no         | "no [SHEEP]"               | "it isn't, and this is the one you meant"
+  describe   | "describe SHEEP"           | "have every shepherd say what a fleece is"
+  recall     | "recall SHEPHERD [WORD]"   | "hear their words, or the sheep behind one"
+  bump       | "bump SHEEP SHEEP"         | "nudge two sheep together"
+  evening    | "evening"                  | "end the day, and listen at the gates"
+  dictionary | "dictionary [WORD]"        | "read the dialect dictionary, or one entry"
+  help       | "help"                     | "show this list"
+  quit       | "quit"                     | "go home"
 }
 
 pub fn help_lines() -> List<Text> {
@@ -63,6 +65,8 @@ pub fn parse(line: [u8]) -> Command? {
     (:recall, [who, said]) => :recall(shepherd_named(who), word_from(said))
     (:bump, [a, b]) => parse_bump(sheep_named(a), sheep_named(b))
     (:evening, []) => :evening
+    (:dictionary, []) => :dictionary(none)
+    (:dictionary, [said]) => :dictionary(word_from(said))
     (:help, _) => :help
     (:quit, []) => :quit
     else => fail Mistake { message: "Say it like this: {verb.usage}" }

@@ -3,6 +3,7 @@ import ./command { Command }
 import ./hills { ShepherdName }
 import ./narrator
 import ./page { Page }
+import ./printer
 import ./speech
 import ./valley { Valley }
 
@@ -75,6 +76,8 @@ fn Game.play(edit self, order: Command, edit page: Page) {
       happenings = @valley.start_day()
       narrator.show_morning(edit page, @valley.day, happenings, @valley.flock)
     }
+    :dictionary(none) => printer.show_dictionary(edit page, @valley)
+    :dictionary(some(word)) => printer.show_word(edit page, @valley, word)
     :help => for line in command.help_lines() { page.line(line) }
     :quit => {
       page.say("You latch the gate and go home.")

@@ -53,3 +53,19 @@ test "everyone describes a sheep in their own words" {
       Finn: "I've no word for Otto."
     """
 }
+
+test "the dictionary gives each hill's meaning, and notes where they differ" {
+  lines = ["name gussie ember", "tell finn quill ember", "name lark butter", "dictionary"]
+  expect last_reply(lines) == """
+    A DICTIONARY OF THE HILL DIALECT, day 1
+
+    *butter*
+      Beckside   yellow    5/95/0      used by Cora and Dunn
+
+    *ember*
+      High Fell  red       95/10/5     used by Ada and Bram
+      Far Moor   purple    80/5/85     used by Finn
+      Disputed: Far Moor has it bluer than High Fell.
+    """
+  expect last_reply(["ask ada for ember", "dictionary ember"]) == "No shepherd uses *ember*."
+}

@@ -18,7 +18,7 @@ pub data Request { shepherd: ShepherdName, word: Word, brought: SheepName? }
 pub type Valley {
   pub readonly day: Int = 1,
   pub readonly flock: Flock,
-  shepherds: [Shepherd; shepherd_count],  // In the order of ShepherdName.
+  pub readonly shepherds: [Shepherd; shepherd_count],  // In the order of ShepherdName.
   rng: random.Rng,
   open_request: Request? = none,  // Awaits a yes or a no, until any fleece or word changes.
 }

@@ -1,0 +1,88 @@
+// The dialect dictionary. It's compiled from the shepherds' own heads each time that it's opened,
+// so it can't go stale.
+import ./color { Color, dyed }
+import ./hills { Hill, ShepherdName }
+import ./shepherd { Shepherd }
+import ./word { Word }
+
+// One shepherd's use of a word, and the shade that they picture.
+pub data Usage { shepherd: ShepherdName, heart: Color }
+
+pub data Entry { word: Word, usages: List<Usage> }
+
+// Has one entry for each word that anyone uses, in alphabetical order.
+pub fn compile(shepherds: [Shepherd]) -> List<Entry> {
+  claim every entry in result {
+    lists_exactly_its_users(entry, shepherds) and entry.usages.size > 0
+  }
+
+  claim every shepherd in shepherds {
+    every word, _ in shepherd.senses {
+      any entry in result { entry.word == word }
+    }
+  }
+
+  words_in_use(shepherds).map(word => look_up(shepherds, word))
+}
+
+fn words_in_use(shepherds: [Shepherd]) -> List<Word> {
+  claim every word in result {
+    any shepherd in shepherds { shepherd.knows(word) }
+  }
+
+  claim every shepherd in shepherds {
+    every word, _ in shepherd.senses { result.has(word) }
+  }
+
+  var words = Set<Word>()
+  for shepherd in shepherds { words.extend(shepherd.senses.keys()) }
+  words.keys().sorted()
+}
+
+// The entry lists nobody if the word isn't in use.
+pub fn look_up(shepherds: [Shepherd], word: Word) -> Entry {
+  claim result.word == word and lists_exactly_its_users(result, shepherds)
+
+  users = shepherds.filter(shepherd => shepherd.knows(word))
+  Entry {
+    word,
+    usages: users.map(user => Usage { shepherd: user.name, heart: user.senses[word].heart() }),
+  }
+}
+
+pub spec fn lists_exactly_its_users(entry: Entry, shepherds: [Shepherd]) -> Bool {
+  entry.usages.map(usage => usage.shepherd)
+    == shepherds.filter(shepherd => shepherd.senses.has(entry.word)).map(shepherd => shepherd.name)
+}
+
+// What a word means on one hill, which is midway between what its users there picture.
+pub data Dialect { hill: Hill, users: List<ShepherdName>, heart: Color }
+
+pub fn Entry.dialects(self) -> List<Dialect> {
+  Hill.all.filter_map(hill => dialect_of(hill, @usages.filter(it => it.shepherd.hill == hill)))
+}
+
+fn dialect_of(hill: Hill, usages: [Usage]) -> Dialect? {
+  if usages.is_empty() { return none }
+  heart = dyed(
+    usages.sum(it => it.heart.red) / usages.size,
+    usages.sum(it => it.heart.yellow) / usages.size,
+    usages.sum(it => it.heart.blue) / usages.size,
+  )
+  Dialect { hill, users: usages.map(it => it.shepherd), heart }
+}
+
+// Two hills disagree if what they picture is further apart than this.
+const tolerance = 20
+
+pub fn Entry.disagreements(self) -> List<(Dialect, Dialect)> {
+  dialects = @dialects()
+  var pairs = List<(Dialect, Dialect)>()
+  for at, one in dialects {
+    for other in dialects[at + 1..] {
+      if one.heart.distance(other.heart) > tolerance { pairs.push((one, other)) }
+    }
+  }
+
+  pairs
+}
