@@ -59,13 +59,30 @@ test "the dictionary gives each hill's meaning, and notes where they differ" {
   expect last_reply(lines) == """
     A DICTIONARY OF THE HILL DIALECT, day 1
 
-    *butter*
+    *butter* (coined by you on day 1, for Lark)
       Beckside   yellow    5/95/0      used by Cora and Dunn
 
-    *ember*
+    *ember* (coined by you on day 1, for Gussie)
       High Fell  red       95/10/5     used by Ada and Bram
       Far Moor   purple    80/5/85     used by Finn
       Disputed: Far Moor has it bluer than High Fell.
     """
   expect last_reply(["ask ada for ember", "dictionary ember"]) == "No shepherd uses *ember*."
+}
+
+test "an entry records puzzled replies and wrong sheep" {
+  lines = ["name gussie ember", "ask finn ember", "ask edda ember", "ask ada ember", "no otto"]
+  expect last_reply(lines + ["dictionary ember"]) == """
+    *ember* (coined by you on day 1, for Gussie)
+      High Fell  vermilion 90/32/10    used by Ada and Bram
+      Day 1: It puzzled Finn.
+      Day 1: It puzzled Edda.
+      Day 1: Ada brought Gussie, but you meant Otto.
+    """
+  expect last_reply(lines + ["dictionary"]).ends_with("Otto.\n  For 1 more, see: dictionary ember")
+}
+
+test "a compound is credited to the first who coined it" {
+  expect last_reply(["name gussie ember", "describe juno", "dictionary frost-ember"])
+    .starts_with("*frost-ember* (coined by Ada on day 1, for Juno)")
 }

@@ -1,5 +1,6 @@
 // Sets the dictionary in type.
 import ./dictionary { Entry }
+import ./notebook { Incident, Origin }
 import ./page { Page, listed }
 import ./palette
 import ./speech { starred }
@@ -15,7 +16,7 @@ pub fn show_dictionary(edit page: Page, valley: Valley) {
   page.line("A DICTIONARY OF THE HILL DIALECT, day {valley.day}")
   for entry in entries {
     page.line("")
-    show_entry(edit page, entry)
+    show_entry(edit page, valley, entry, max_incidents: 2)
   }
 }
 
@@ -23,11 +24,12 @@ pub fn show_word(edit page: Page, valley: Valley, word: Word) {
   entry = dictionary.look_up(valley.shepherds, word)
   if entry.usages.is_empty() { return page.say("No shepherd uses {starred(word)}.") }
 
-  show_entry(edit page, entry)
+  show_entry(edit page, valley, entry, max_incidents: none)
 }
 
-fn show_entry(edit page: Page, entry: Entry) {
-  page.line(starred(entry.word))
+fn show_entry(edit page: Page, valley: Valley, entry: Entry, max_incidents: Size?) {
+  origin = valley.notebook.origin(entry.word) else panic("each word is noted as it's first used")
+  page.say("{starred(entry.word)} ({etymology(origin)})")
   for dialect in entry.dialects() {
     meaning = "{page.shade_cell(dialect.heart)} {palette.dyes(dialect.heart).pad_end(11)}"
     users = listed(dialect.users.map(name => name.title))
@@ -37,5 +39,32 @@ fn show_entry(edit page: Page, entry: Entry) {
   for (one, other) in entry.disagreements() {
     difference = palette.comparative(other.heart, one.heart)
     page.say("Disputed: {other.hill.title} has it {difference} than {one.hill.title}.", indent: 2)
+  }
+
+  incidents = valley.notebook.incidents_of(entry.word)
+  shown = incidents.last_items(max_incidents else incidents.size)
+  for incident in shown {
+    page.say("Day {incident.day}: {anecdote(incident)}", indent: 2)
+  }
+
+  if shown.size < incidents.size {
+    page.say("For {incidents.size - shown.size} more, see: dictionary {entry.word}", indent: 2)
+  }
+}
+
+fn etymology(origin: Origin) -> Text {
+  coiner = origin.coiner?.title else "you"
+  "coined by {coiner} on day {origin.day}, for {origin.sheep.title}"
+}
+
+fn anecdote(incident: Incident) -> Text {
+  who = incident.shepherd.title
+  match incident.muddle {
+    :puzzled => "It puzzled {who}."
+    :wrong_sheep(brought, none) => "{who} brought {brought.title}, and was wrong."
+    :wrong_sheep(brought, some(meant)) =>
+      "{who} brought {brought.title}, but you meant {meant.title}."
+    :quarreled(teacher, sheep) =>
+      "{teacher.title} used it of {sheep.title}, and {who} wouldn't have it."
   }
 }

@@ -6,6 +6,7 @@ import ./gate { Offer, Response, gates }
 import ./hills { SheepName, ShepherdName }
 import ./judgment { Remark }
 import ./night { Happening }
+import ./notebook { Incident, Muddle, Notebook, Origin }
 import ./sense { Example }
 import ./shepherd { Fetched, Shepherd }
 import ./word { Word }
@@ -19,6 +20,7 @@ pub type Valley {
   pub readonly day: Int = 1,
   pub readonly flock: Flock,
   pub readonly shepherds: [Shepherd; shepherd_count],  // In the order of ShepherdName.
+  pub readonly notebook: Notebook = Notebook(),
   rng: random.Rng,
   open_request: Request? = none,  // Awaits a yes or a no, until any fleece or word changes.
 }
@@ -52,6 +54,11 @@ pub fn Valley.name(edit self, sheep: SheepName, word: Word) -> List<ShepherdName
 pub fn Valley.tell(edit self, hearer: ShepherdName, sheep: SheepName, word: Word) {
   @open_request = none
   @shepherds[Int(hearer)].learn(word, @pointing_at(sheep))
+  @notebook.note_use(word, Origin { day: @day, sheep, coiner: none })
+}
+
+fn Valley.note(edit self, word: Word, shepherd: ShepherdName, muddle: Muddle) {
+  @notebook.note_incident(word, Incident { day: @day, shepherd, muddle })
 }
 
 fn Valley.pointing_at(self, sheep: SheepName) -> Example {
@@ -63,6 +70,7 @@ pub fn Valley.ask(edit self, name: ShepherdName, word: Word) -> Fetched? {
   claim identical(@shepherds, old @shepherds)
 
   answer = @shepherd(name).fetch(word, @flock)
+  if answer is none { @note(word, name, :puzzled) }
   @open_request = Request { shepherd: name, word, brought: answer?.sheep.name }
   answer
 }
@@ -80,7 +88,12 @@ pub data Description { shepherd: ShepherdName, sheep: Sheep, remark: Remark }
 pub fn Valley.describe(edit self, name: ShepherdName, sheep_name: SheepName) -> Description {
   @open_request = none
   sheep = @flock.sheep(sheep_name)
-  Description { shepherd: name, sheep, remark: @shepherds[Int(name)].describe(sheep, @day) }
+  remark = @shepherds[Int(name)].describe(sheep, @day)
+  if remark.coinage() is some(word) {
+    @notebook.note_use(word, Origin { day: @day, sheep: sheep_name, coiner: name })
+  }
+
+  Description { shepherd: name, sheep, remark }
 }
 
 // What a shepherd took from the player's yes or no.
@@ -111,6 +124,7 @@ pub fn Valley.say_no(edit self, meant: SheepName?) -> (Request, Lesson) {
   )
   if lesson is :refused(wrong) | :corrected(wrong, _) {
     @shepherds[Int(request.shepherd)].narrow(request.word, @pointing_at(wrong))
+    @note(request.word, request.shepherd, :wrong_sheep(wrong, meant))
   }
 
   if meant is some(sheep) { @tell(request.shepherd, sheep, request.word) }
@@ -159,6 +173,10 @@ fn Valley.meet_at_gates(edit self) -> List<Exchange> {
   var exchanges = List<Exchange>()
   for offer in offers {
     response = gate.receive(edit @shepherds[Int(offer.pupil)], offer, @day)
+    if response == :quarreled {
+      @note(offer.word, offer.pupil, :quarreled(offer.teacher, offer.sheep.name))
+    }
+
     exchanges.push(Exchange { offer, response })
   }
 

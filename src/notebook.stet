@@ -1,0 +1,49 @@
+// The player's field notes, which give the dictionary its histories. No shepherd reads them.
+import ./hills { SheepName, ShepherdName }
+import ./word { Word }
+
+// The first use of a word. It has no coiner if it was the player's.
+pub data Origin { day: Int, sheep: SheepName, coiner: ShepherdName? }
+
+pub type Muddle =
+  | puzzled
+  | wrong_sheep(brought: SheepName, meant: SheepName?)
+  | quarreled(teacher: ShepherdName, sheep: SheepName)
+
+pub data Incident { day: Int, shepherd: ShepherdName, muddle: Muddle }
+
+pub type Notebook {
+  origins: Map<Word, Origin> = Map(),
+  incidents: Map<Word, List<Incident>> = Map(),
+}
+
+pub fn Notebook.new() -> Notebook { Notebook {} }
+
+// Only the first use of each word is kept.
+pub fn Notebook.note_use(edit self, word: Word, origin: Origin) {
+  if not @origins.has(word) { @origins[word] = origin }
+}
+
+// If the same thing has happened before, only the latest time is kept.
+pub fn Notebook.note_incident(edit self, word: Word, incident: Incident) {
+  edit incidents = @incidents.get_or_insert(word, [])
+  incidents.retain(it => it.shepherd != incident.shepherd or it.muddle != incident.muddle)
+  incidents.push(incident)
+}
+
+pub fn Notebook.origin(self, word: Word) -> Origin? { @origins.get(word) }
+
+// From oldest to newest.
+pub fn Notebook.incidents_of(self, word: Word) -> List<Incident> { @incidents.get(word) else [] }
+
+test "a word keeps its first origin, and a repeated incident its latest day" {
+  var notebook = Notebook()
+  for day in 1..=2 {
+    notebook.note_use("ember", Origin { day, sheep: :hob, coiner: none })
+    notebook.note_incident("ember", Incident { day, shepherd: :ada, muddle: :puzzled })
+  }
+
+  expect notebook.origin("ember")?.day == 1
+  expect notebook.incidents_of("ember") == [Incident { day: 2, shepherd: :ada, muddle: :puzzled }]
+  expect notebook.incidents_of("dusk").is_empty()
+}
