@@ -43,8 +43,11 @@ pub table boldness(name: ShepherdName) -> Int {
 // A shade this near a word's heart is beyond doubt.
 const obvious = 15
 
-// A shade further than this from a word's heart has nothing to do with it.
+// A shade further than this from a word's heart isn't a kind of it.
 const unrelated = 62
+
+// A shade can be part one word and part another from further off, as purple is red and blue.
+const blendable = 85
 
 // A word that isn't ruled out for the color in question.
 data Candidate { word: Word, distance: Int, is_covered: Bool, is_remembered: Bool }
@@ -57,18 +60,21 @@ pub fn judge(name: ShepherdName, senses: Map<Word, Sense>, color: Color) -> Rema
   if best.is_remembered or best.distance <= obvious { return :plain(best.word) }
 
   // Compounds are made only of simple words, or they'd grow without end.
-  simple = all.filter(it => not is_compound(it.word) and it.distance <= unrelated)
-  if simple is [nearer, further, ..] and nearer == best and is_toss_up(nearer, further) {
+  simple = all.filter(it => not is_compound(it.word))
+  fitting = all.first_where(it => it.is_covered)
+  if simple is [nearer, further, ..]
+      and is_toss_up(nearer, further)
+      and (nearer == best or fitting is none) {
     coinage = compound(further.word, nearer.word)
     if not senses.has(coinage) and not senses.has(compound(nearer.word, further.word)) {
       return :blended(coinage, nearer.word, further.word)
     }
   }
 
-  if all.first_where(it => it.is_covered) is some(fitting) { return :plain(fitting.word) }
+  if fitting is some(candidate) { return :plain(candidate.word) }
   if best.distance <= boldness(name) { return :stretched(best.word) }
 
-  parent = simple.first() else return :wordless
+  parent = simple.first_where(it => it.distance <= unrelated) else return :wordless
   coinage = compound(local_prefix(name.hill, tint(color, senses[parent.word].heart())), parent.word)
   if senses.has(coinage) { :wordless } else { :shaded(coinage, parent.word) }
 }
@@ -94,7 +100,7 @@ fn candidates(senses: Map<Word, Sense>, color: Color) -> List<Candidate> {
 
 // The further word is no more than half as far again.
 fn is_toss_up(nearer: Candidate, further: Candidate) -> Bool {
-  2 * further.distance <= 3 * nearer.distance
+  further.distance <= blendable and 2 * further.distance <= 3 * nearer.distance
 }
 
 type Tint = paler | darker | askew

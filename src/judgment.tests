@@ -30,6 +30,12 @@ test "a shade between two words gets both" {
     == :blended("dusk-ember", "ember", "dusk")
 }
 
+test "purple is blended from red and blue, though it's far from both" {
+  senses = vocabulary([("ember", dyed(95, 10, 5)), ("dusk", dyed(5, 5, 95))])
+  expect judge(:edda, senses, dyed(80, 5, 85)) == :blended("ember-dusk", "dusk", "ember")
+  expect judge(:edda, senses, dyed(90, 85, 90)) == :wordless
+}
+
 test "a compound isn't compounded again" {
   senses = vocabulary([("dusk-ember", dyed(80, 0, 0)), ("pale-dusk", dyed(0, 0, 80))])
   expect judge(:ada, senses, dyed(42, 0, 38)) == :wordless

@@ -104,14 +104,34 @@ fn show_exchange(edit page: Page, exchange: Exchange) {
   offer = exchange.offer
   word = starred(offer.word)
   answer = match exchange.response {
-    :learned => "\"So that's {word}.\""
-    :persuaded => "\"That too? Very well.\""
+    :learned => "\"{echo(offer.pupil, word)}\""
+    :persuaded => "\"{concede(offer.pupil)}\""
     :quarreled => "\"{scoff(offer.pupil, word)}\""
     :prefers(own) => "\"We say {starred(own)} on our side.\""
   }
 
   lesson = "\"{offer.sheep.name.title} is {word}.\""
   page.say("{offer.teacher.title}: {lesson} {offer.pupil.title}: {answer}", indent: 2)
+}
+
+fn echo(name: ShepherdName, word: Text) -> Text {
+  match name {
+    :ada => "I shall add {word} to my list."
+    :bram => "So there's a {word} now, is there?"
+    :cora => "Oh, {word}! I like that."
+    :dunn => "Hm. {word}."
+    :edda => "We managed without {word} before."
+    :finn => "{word}, {word}. Got it!"
+  }
+}
+
+table concede(name: ShepherdName) -> Str {
+  :ada  => "Then I stand corrected."
+  :bram => "That too? Why not."
+  :cora => "Now you say it, I see it."
+  :dunn => "If you like."
+  :edda => "It wasn't in my day, but so be it."
+  :finn => "Oh! I had it wrong, then."
 }
 
 fn scoff(name: ShepherdName, word: Text) -> Text {
