@@ -1,16 +1,24 @@
 // Turns each line that the player types into the lines of a reply.
 import ./command { Command }
-import ./hills { ShepherdName }
+import ./errands { Errands }
+import ./hills { SheepName, ShepherdName }
 import ./narrator
 import ./page { Page }
 import ./printer
+import ./shepherd { Fetched }
 import ./speech
 import ./valley { Valley }
+import ./word { Word }
 
-pub type Game { valley: Valley, has_swatches: Bool, pub readonly is_over: Bool = false }
+pub type Game {
+  valley: Valley,
+  errands: Errands,
+  has_swatches: Bool,
+  pub readonly is_over: Bool = false,
+}
 
 pub fn Game.new(seed: u64, has_swatches: Bool) -> Game {
-  Game { valley: Valley(seed), has_swatches }
+  Game { valley: Valley(seed), errands: Errands(seed), has_swatches }
 }
 
 pub fn Game.opening(self) -> List<Text> {
@@ -37,18 +45,18 @@ pub fn Game.reply(edit self, line: [u8]) -> List<Text> {
 
 fn Game.play(edit self, order: Command, edit page: Page) {
   match order {
-    :flock => narrator.show_flock(edit page, @valley.flock)
-    :name(sheep, word) => {
-      hearers = @valley.name(sheep, word)
-      speech.show_naming(edit page, hearers, @valley.flock.sheep(sheep), word)
+    :flock => {
+      narrator.show_flock(edit page, @valley.flock)
+      narrator.show_errand(edit page, @errands.current, @valley.flock)
     }
+    :name(sheep, word) => @report_naming(@valley.name(sheep, word), sheep, word, edit page)
     :tell(name, sheep, word) => {
       @valley.tell(name, sheep, word)
-      speech.show_naming(edit page, [name], @valley.flock.sheep(sheep), word)
+      @report_naming([name], sheep, word, edit page)
     }
-    :ask(name, word) => speech.show_fetch(edit page, name, word, @valley.ask(name, word))
+    :ask(name, word) => @report_fetch(name, word, @valley.ask(name, word), edit page)
     :ask_everyone(word) => for (name, answer) in @valley.ask_everyone(word) {
-      speech.show_fetch(edit page, name, word, answer)
+      @report_fetch(name, word, answer, edit page)
     }
     :yes => {
       (request, lesson) = @valley.say_yes()
@@ -58,24 +66,14 @@ fn Game.play(edit self, order: Command, edit page: Page) {
       (request, lesson) = @valley.say_no(meant)
       speech.show_lesson(edit page, request, lesson)
     }
-    :describe(sheep) => {
-      narrator.show_gathering(edit page, @valley.flock.sheep(sheep))
-      for name in ShepherdName.all {
-        speech.show_description(edit page, @valley.describe(name, sheep))
-      }
-    }
+    :describe(sheep) => @describe(sheep, edit page)
     :recall(name, none) => speech.show_vocabulary(edit page, @valley.shepherd(name))
     :recall(name, some(word)) => speech.show_recall(edit page, @valley.shepherd(name), word)
     :bump(a, b) => {
       (first, second) = @valley.bump(a, b)
       narrator.show_bump(edit page, first, second)
     }
-    :evening => {
-      speech.show_evening(edit page, @valley.end_day())
-      page.line("")
-      happenings = @valley.start_day()
-      narrator.show_morning(edit page, @valley.day, happenings, @valley.flock)
-    }
+    :evening => @pass_night(edit page)
     :dictionary(none) => printer.show_dictionary(edit page, @valley)
     :dictionary(some(word)) => printer.show_word(edit page, @valley, word)
     :help => for line in command.help_lines() { page.line(line) }
@@ -84,4 +82,41 @@ fn Game.play(edit self, order: Command, edit page: Page) {
       @is_over = true
     }
   }
+}
+
+fn Game.report_naming(
+  edit self,
+  hearers: [ShepherdName],
+  sheep: SheepName,
+  word: Word,
+  edit page: Page,
+) {
+  speech.show_naming(edit page, hearers, @valley.flock.sheep(sheep), word)
+  outcome = @errands.see_pointing(hearers, sheep)
+  narrator.show_outcome(edit page, outcome, @errands)
+}
+
+fn Game.report_fetch(edit self, name: ShepherdName, word: Word, answer: Fetched?, edit page: Page) {
+  speech.show_fetch(edit page, name, word, answer)
+  outcome = @errands.see_fetch(name, answer?.sheep.name)
+  narrator.show_outcome(edit page, outcome, @errands)
+}
+
+fn Game.describe(edit self, sheep: SheepName, edit page: Page) {
+  narrator.show_gathering(edit page, @valley.flock.sheep(sheep))
+  for name in ShepherdName.all {
+    speech.show_description(edit page, @valley.describe(name, sheep))
+  }
+
+  outcome = @errands.see_pointing(ShepherdName.all, sheep)
+  narrator.show_outcome(edit page, outcome, @errands)
+}
+
+fn Game.pass_night(edit self, edit page: Page) {
+  speech.show_evening(edit page, @valley.end_day())
+  page.line("")
+  happenings = @valley.start_day()
+  narrator.show_morning(edit page, @valley.day, happenings, @valley.flock)
+  @errands.renew(@valley)
+  narrator.show_errand(edit page, @errands.current, @valley.flock)
 }

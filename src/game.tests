@@ -86,3 +86,17 @@ test "a compound is credited to the first who coined it" {
   expect last_reply(["name gussie ember", "describe juno", "dictionary frost-ember"])
     .starts_with("*frost-ember* (coined by Ada on day 1, for Juno)")
 }
+
+test "the morning's errand is scored, unless the player points" {
+  var game = Game(seed: 1, has_swatches: false)
+  for line in ["name gussie ember", "name kip dusk"] { _ = game.reply(line) }
+  expect game.reply("evening").any(line => line.starts_with("Errand: the weaver wants"))
+  errand = game.errands.current else panic("there's an errand")
+  (who, sheep) = (errand.shepherd.name, errand.sheep.name)
+
+  var honest = copy game
+  expect honest.reply("ask {who} for nonesuch").last()
+    == "The weaver goes home without her wool. Errands done: 0 of 1."
+  expect game.reply(each("tell {who} {sheep} this", "describe {sheep}")).last()
+    == "That was pointing, so today's errand is off."
+}

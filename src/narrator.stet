@@ -1,4 +1,5 @@
 // Tells the player what can be seen on the hills.
+import ./errands { Errand, Errands, Outcome }
 import ./flock { Change, Flock, Sheep }
 import ./hills { Hill, ShepherdName }
 import ./night { Happening }
@@ -51,4 +52,22 @@ fn turning(page: Page, change: Change) -> Text {
 
   direction = palette.comparative(change.after, change.before)
   "turns {page.with_swatch(change.after, "a shade {direction}")}"
+}
+
+pub fn show_errand(edit page: Page, current: Errand?, flock: Flock) {
+  errand = current else return
+  wanted = "{errand.sheep.title} ({page.shade(flock.sheep(errand.sheep).fleece)})"
+  page.say(
+    "Errand: the weaver wants {wanted}. Have {errand.shepherd.title} fetch that sheep at the first asking, with no pointing."
+  )
+}
+
+pub fn show_outcome(edit page: Page, outcome: Outcome?, errands: Errands) {
+  tally = "Errands done: {errands.done} of {errands.tried}."
+  page.say(match outcome {
+    none => return
+    some(:done) => "The weaver is delighted. {tally}"
+    some(:failed) => "The weaver goes home without her wool. {tally}"
+    some(:spoiled) => "That was pointing, so today's errand is off."
+  })
 }
