@@ -11,6 +11,7 @@ import ./valley { Valley }
 import ./word { Word }
 
 pub type Game {
+  seed: u64,
   valley: Valley,
   errands: Errands,
   has_swatches: Bool,
@@ -18,14 +19,12 @@ pub type Game {
 }
 
 pub fn Game.new(seed: u64, has_swatches: Bool) -> Game {
-  Game { valley: Valley(seed), errands: Errands(seed), has_swatches }
+  Game { seed, valley: Valley(seed), errands: Errands(seed), has_swatches }
 }
 
 pub fn Game.opening(self) -> List<Text> {
   var page = Page(@has_swatches)
-  page.line("SHEPHERDS' WORDS FOR COLOR")
-  page.line("")
-  narrator.show_flock(edit page, @valley.flock)
+  narrator.show_welcome(edit page, @seed, @valley.flock)
   page.lines
 }
 
@@ -78,6 +77,8 @@ fn Game.play(edit self, order: Command, edit page: Page) {
     :dictionary(some(word)) => printer.show_word(edit page, @valley, word)
     :help => for line in command.help_lines() { page.line(line) }
     :quit => {
+      printer.show_dictionary(edit page, @valley)
+      page.line("")
       page.say("You latch the gate and go home.")
       @is_over = true
     }

@@ -100,3 +100,9 @@ test "the morning's errand is scored, unless the player points" {
   expect game.reply(each("tell {who} {sheep} this", "describe {sheep}")).last()
     == "That was pointing, so today's errand is off."
 }
+
+test "the opening gives the seed, and the player goes home with the dictionary" {
+  expect Game(seed: 42, has_swatches: false).opening()[0].ends_with("(seed 42)")
+  expect last_reply(["name pip dusk", "quit"])
+    == last_reply(["name pip dusk", "dictionary"]) + "\n\nYou latch the gate and go home."
+}

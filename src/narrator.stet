@@ -6,6 +6,27 @@ import ./night { Happening }
 import ./page { Page, listed }
 import ./palette
 
+const welcome = """
+  On these hills, sheep that bump together come away with mixed colors, and the
+  shepherds haven't a single word for any of them. Give them some. They will
+  stretch your words, splice them, and pass them along at the evening gate.
+  """
+
+const first_steps = """
+  To begin, try these in turn, with words of your own. Type help for the rest.
+    name Gussie ember
+    ask Bram for ember
+    describe Juno
+    evening
+  """
+
+pub fn show_welcome(edit page: Page, seed: u64, flock: Flock) {
+  page.line("SHEPHERDS' WORDS FOR COLOR (seed {seed})")
+  for line in "\n{welcome}\n\n".lines() { page.line(line) }
+  show_flock(edit page, flock)
+  for line in "\n{first_steps}".lines() { page.line(line) }
+}
+
 pub fn show_flock(edit page: Page, flock: Flock) {
   for hill in Hill.all {
     keepers = ShepherdName.all.filter(name => name.hill == hill).map(name => name.title)

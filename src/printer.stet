@@ -10,7 +10,7 @@ import ./word { Word }
 pub fn show_dictionary(edit page: Page, valley: Valley) {
   entries = dictionary.compile(valley.shepherds)
   if entries.is_empty() {
-    return page.say("The dictionary is blank. Name a fleece to start it.")
+    return page.say("The dictionary is blank, since no fleece has been named.")
   }
 
   page.line("A DICTIONARY OF THE HILL DIALECT, day {valley.day}")
