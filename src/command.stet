@@ -56,6 +56,7 @@ pub fn parse(line: [u8]) -> Command? {
     (:name, [sheep, said]) => :name(sheep_named(sheep), word_from(said))
     (:tell, [who, sheep, said]) | (:tell, [who, sheep, "is", said]) =>
       :tell(shepherd_named(who), sheep_named(sheep), word_from(said))
+    (:ask, [_, "for"]) => fail misuse(verb)
     (:ask, [who, said]) | (:ask, [who, "for", said]) => parse_ask(who, word_from(said))
     (:yes, []) => :yes
     (:no, []) => :no(none)
@@ -69,9 +70,11 @@ pub fn parse(line: [u8]) -> Command? {
     (:dictionary, [said]) => :dictionary(word_from(said))
     (:help, _) => :help
     (:quit, []) => :quit
-    else => fail Mistake { message: "Say it like this: {verb.usage}" }
+    else => fail misuse(verb)
   }
 }
+
+fn misuse(verb: Verb) -> Mistake { Mistake { message: "Say it like this: {verb.usage}" } }
 
 fn parse_ask(who: Str, said: Word) -> Command {
   if who == "all" { :ask_everyone(said) } else { :ask(shepherd_named(who), said) }

@@ -5,6 +5,7 @@ expect parse(each("name hob 42", "name hob *", "ask hob for ember")) fails Mista
 expect parse(each("no pip", "No, I meant Pip")) == :no(:pip)
 expect parse("  Bump HOB, pip ") == :bump(:hob, :pip)
 expect parse(" \t") is none
+expect parse("ask ada for") fails Mistake { message: "Say it like this: ask SHEPHERD for WORD" }
 expect parse("bump hob") fails Mistake { message: "Say it like this: bump SHEEP SHEEP" }
 expect parse("bump hob hob") fails Mistake { message: "It takes two sheep to bump." }
 expect parse("bump hob dolly") fails Mistake { .. }
