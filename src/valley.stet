@@ -117,6 +117,11 @@ pub fn Valley.say_yes(edit self) -> (Request, Lesson) {
 }
 
 pub fn Valley.say_no(edit self, meant: SheepName?) -> (Request, Lesson) {
+  claim if succeeds and result.1 is :refused(wrong) | :corrected(wrong, _) {
+    @shepherd(result.0.shepherd).senses.get(result.0.word) is some(sense)
+      and sense.rules_out(@flock.sheep(wrong).fleece)
+  }
+
   request = @open_request else fail Misstep.no_request
   lesson = lesson_from_no(
     request.brought.map(name => @flock.sheep(name)),
