@@ -13,3 +13,22 @@ SPEC.md is a short brief. These are the readings that were chosen.
 4. A dictionary entry lists exactly the shepherds who use the word, and every word in use has an entry.
 5. A correction sticks: a shepherd doesn't bring straight back a sheep that I refused, while there is any other that they haven't ruled out.
 6. Sheep that bump come away with a mix of their two colors, and no dye is made or lost.
+
+## Other rules
+- Commands and names ignore case. A word is letters in any script, which single hyphens or apostrophes may join.
+- A mistaken line gets a hint and changes nothing. A blank line gets no reply, and the end of the input counts as `quit`.
+- Shepherds start with no color words, and never forget a word.
+- A word applies as far from its heart as its furthest example, and at least 20. Distance is a straight line through the three dyes.
+- If two sheep fit a word equally, the first in the alphabet is fetched.
+- A yes or a no has to come before the next `name`, `tell`, `describe`, `bump`, `evening` or `ask all`.
+- If the sheep that was meant has exactly the fleece of the one that was brought, neither is refused.
+- The latest yes or no about a shade overrides any earlier one.
+- Each shepherd has their own limit on how far they stretch a word. Past it they coin a compound with a prefix from their hill, such as frost-ember, or have no word.
+- A shade about as near to two words gets both, such as dusk-ember. A coinage's sheep becomes a counterexample of the words that it was made from.
+- A word with a hyphen, even the player's, is never made into a longer compound.
+- Neighbors are Ada and Bram, Bram and Cora, and so on to Finn. Each gate has at most one lesson in an evening, and the teacher points at a sheep of their own hill, so a word doesn't travel while that hill has nothing like it.
+- A pupil refuses an example that they have ruled out, or a far-fetched one from another hill. They take another hill's compound only if they have no word for the sheep.
+- Each night has one bump on each hill. There may also be stains, and two sheep may swap hills.
+- Two hills dispute a word if their meanings are more than 20 apart.
+- An entry's dated incidents are history, so they can name shepherds who don't use the word. The whole dictionary shows the last two for each word, and a repeated incident only once.
+- An errand is set only for a shepherd with two or more words, one of which fetches the sheep that morning. The first request to them decides it, even by `ask all`. Naming or describing the sheep in their sight calls it off.
