@@ -1,15 +1,13 @@
 // The sheep: where each one grazes, and what color it is just now.
-import arrays
 import random
 import ./color { Color, blend, dyed, is_blend, soak }
 import ./hills { Hill, SheepName }
 
 pub data Sheep { name: SheepName, fleece: Color, hill: Hill }
 
-const flock_size = SheepName.all.size
-
-// Both arrays are in the order of SheepName.
-pub type Flock { fleeces: [Color; flock_size], hills: [Hill; flock_size] }
+// Both lists are in the order of SheepName.
+pub type Flock { fleeces: List<Color>, hills: List<Hill> }
+  claim @fleeces.size == SheepName.all.size and @hills.size == SheepName.all.size
 
 // Each hill leans toward one dye, which gives its dialect somewhere to drift.
 table at_start(name: SheepName) -> (Hill, Color) {
@@ -29,8 +27,8 @@ table at_start(name: SheepName) -> (Hill, Color) {
 
 pub fn Flock.new() -> Flock {
   Flock {
-    fleeces: arrays.map(SheepName.all, name => at_start(name).1),
-    hills: arrays.map(SheepName.all, name => at_start(name).0),
+    fleeces: SheepName.all.map(name => at_start(name).1),
+    hills: SheepName.all.map(name => at_start(name).0),
   }
 }
 

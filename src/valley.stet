@@ -1,5 +1,4 @@
 // The whole world of one game, and what the player can do in it.
-import arrays
 import random
 import ./flock { Change, Flock, Sheep }
 import ./gate { Offer, Response, gates }
@@ -11,24 +10,23 @@ import ./sense { Example }
 import ./shepherd { Fetched, Shepherd }
 import ./word { Word }
 
-const shepherd_count = ShepherdName.all.size
-
 // What a shepherd was asked for, and what they brought, which is nothing if they were puzzled.
 pub data Request { shepherd: ShepherdName, word: Word, brought: SheepName? }
 
 pub type Valley {
   pub readonly day: Int = 1,
   pub readonly flock: Flock,
-  pub readonly shepherds: [Shepherd; shepherd_count],  // In the order of ShepherdName.
+  pub readonly shepherds: List<Shepherd>,  // In the order of ShepherdName.
   pub readonly notebook: Notebook = Notebook(),
   rng: random.Rng,
   open_request: Request? = none,  // Awaits a yes or a no, until any fleece or word changes.
 }
+  claim @shepherds.size == ShepherdName.all.size
 
 pub fn Valley.new(seed: u64) -> Valley {
   Valley {
     flock: Flock(),
-    shepherds: arrays.map(ShepherdName.all, name => Shepherd(name)),
+    shepherds: ShepherdName.all.map(name => Shepherd(name)),
     rng: random.new(seed),
   }
 }
