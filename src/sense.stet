@@ -35,7 +35,11 @@ pub type Sense {
 }
   claim 1 <= @examples.size <= memory and @counterexamples.size <= memory
 
-pub fn Sense.new(first: Example) -> Sense { Sense { examples: [first] } }
+pub fn Sense.new(first: Example) -> Sense {
+  claim result.examples == [first] and result.counterexamples.is_empty()
+
+  Sense { examples: [first] }
+}
 
 // The most typical shade, which is the weighted average of the examples.
 pub fn Sense.heart(self) -> Color {
