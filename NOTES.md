@@ -18,7 +18,7 @@ SPEC.md is a short brief. These are the readings that were chosen.
 - Commands and names ignore case. A word is letters in any script, which single hyphens or apostrophes may join.
 - A mistaken line gets a hint and changes nothing. A blank line gets no reply, and the end of the input counts as `quit`.
 - Shepherds start with no color words, and never forget a word.
-- A word applies as far from its heart as its furthest example, and at least 20. Distance is a straight line through the three dyes.
+- A word applies as far from its heart as its furthest example, and at least 20. Distance is a straight line through the three dyes. It is rounded down before it meets a limit such as this one, but not when sheep are compared. Averages are rounded down.
 - If two sheep fit a word equally, the first in the alphabet is fetched.
 - A yes or a no has to come before the next `name`, `tell`, `describe`, `bump`, `evening` or `ask all`.
 - If the sheep that was meant has exactly the fleece of the one that was brought, neither is refused.

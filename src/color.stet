@@ -8,8 +8,7 @@ pub fn dyed(red: Dye, yellow: Dye, blue: Dye) -> Color { Color { red, yellow, bl
 
 // The square of the distance. Comparisons use this, since it isn't rounded.
 pub fn Color.squared_distance(self, other: Color) -> Int {
-  claim result
-    == (@red - other.red).pow(2) + (@yellow - other.yellow).pow(2) + (@blue - other.blue).pow(2)
+  claim result == squared_gap(self, other)
   claim 0 <= result <= 30_000
   claim (result == 0) == (self == other)
 
@@ -20,7 +19,18 @@ pub fn Color.squared_distance(self, other: Color) -> Int {
 }
 
 // From 0 for the same color to 173 for white and black, rounded down.
-pub fn Color.distance(self, other: Color) -> Int { @squared_distance(other).isqrt() }
+pub fn Color.distance(self, other: Color) -> Int {
+  claim result >= 0 and square(result) <= squared_gap(self, other) < square(result + 1)
+
+  @squared_distance(other).isqrt()
+}
+
+// The square of the length of a straight line through the three dyes.
+pub spec fn squared_gap(a: Color, b: Color) -> Int {
+  square(a.red - b.red) + square(a.yellow - b.yellow) + square(a.blue - b.blue)
+}
+
+spec fn square(n: Int) -> Int { n * n }
 
 // Returns the colors that two fleeces have after they rub together.
 pub fn blend(a: Color, b: Color) -> (Color, Color) {

@@ -36,7 +36,12 @@ pub fn Flock.sheep(self, name: SheepName) -> Sheep {
   Sheep { name, fleece: @fleeces[Int(name)], hill: @hills[Int(name)] }
 }
 
-pub fn Flock.everyone(self) -> List<Sheep> { SheepName.all.map(name => @sheep(name)) }
+pub fn Flock.everyone(self) -> List<Sheep> {
+  claim result.size == 12 and every name: SheepName { result[Int(name)] == @sheep(name) }
+  claim every at, sheep in result { Int(sheep.name) == at and sheep == @sheep(sheep.name) }
+
+  SheepName.all.map(name => @sheep(name))
+}
 
 pub fn Flock.grazing_on(self, hill: Hill) -> List<Sheep> {
   @everyone().filter(sheep => sheep.hill == hill)

@@ -31,3 +31,6 @@ pub table ShepherdName | title: Str | hill: Hill {
   edda                 | "Edda"     | :moor
   finn                 | "Finn"     | :moor
 }
+
+// A tie between sheep goes to the earlier name, which has to be the first in the alphabet.
+expect SheepName.all.map(name => name.title).is_sorted()

@@ -1,6 +1,6 @@
 // What one shepherd takes one word to mean. It is worked out afresh from the examples that they
 // remember, so there is nothing behind it that they couldn't recall.
-import ./color { Color, dyed }
+import ./color { Color, dyed, squared_gap }
 import ./flock { Sheep }
 import ./hills { SheepName, ShepherdName }
 
@@ -43,6 +43,15 @@ pub fn Sense.new(first: Example) -> Sense {
 
 // The most typical shade, which is the weighted average of the examples.
 pub fn Sense.heart(self) -> Color {
+  claim result.red == average(@examples, color => color.red)
+  claim result.yellow == average(@examples, color => color.yellow)
+  claim result.blue == average(@examples, color => color.blue)
+
+  // A shepherd never pictures more or less of a dye than every example had.
+  claim is_among(result.red, @examples, color => color.red)
+  claim is_among(result.yellow, @examples, color => color.yellow)
+  claim is_among(result.blue, @examples, color => color.blue)
+
   total = @examples.sum(example => weight(example.source))
   dyed(
     @examples.sum(example => weight(example.source) * example.fleece.red) / total,
@@ -51,8 +60,39 @@ pub fn Sense.heart(self) -> Color {
   )
 }
 
+// The average of one dye, rounded down. The weights are written out again, so that a slip in
+// `weight` can't change the claims too.
+spec fn average(examples: [Example], dye: fn(Color) -> Int) -> Int {
+  claim examples.is_empty() or is_among(result, examples, dye)
+
+  total = examples.sum(example => votes(example) * dye(example.fleece))
+  amount = total.floor_div(max(examples.sum(example => votes(example)), 1))
+  proof total_is_bounded(examples, dye, amount)
+  amount
+}
+
+spec fn is_among(amount: Int, examples: [Example], dye: fn(Color) -> Int) -> Bool {
+  examples.any(it => dye(it.fleece) <= amount) and examples.any(it => dye(it.fleece) >= amount)
+}
+
+proof fn total_is_bounded(examples: [Example], dye: fn(Color) -> Int, amount: Int) {
+  spec total = examples.sum(example => votes(example) * dye(example.fleece))
+  spec count = examples.sum(example => votes(example))
+  claim if examples.all(it => dye(it.fleece) > amount) { total >= (amount + 1) * count }
+  claim if examples.all(it => dye(it.fleece) < amount) { total <= (amount - 1) * count }
+
+  if not examples.is_empty() { total_is_bounded(examples[..examples.size - 1], dye, amount) }
+}
+
+spec fn votes(example: Example) -> Int {
+  if example.source is :player { 3 } else if example.source is :neighbor(_) { 2 } else { 1 }
+}
+
 // How far from its heart the word applies.
 pub fn Sense.reach(self) -> Int {
+  claim result >= 20 and every example in @examples { @heart().distance(example.fleece) <= result }
+  claim result == 20 or any example in @examples { @heart().distance(example.fleece) == result }
+
   heart = @heart()
   furthest = @examples.map(example => heart.distance(example.fleece)).max()
   max(least_reach, furthest else panic("a sense always has an example"))
@@ -60,6 +100,17 @@ pub fn Sense.reach(self) -> Int {
 
 // A counterexample rules out its own shade, and any that's more like it than like every example.
 pub fn Sense.rules_out(self, color: Color) -> Bool {
+  claim result == any wrong in @counterexamples {
+    wrong.fleece == color or every right in @examples {
+      squared_gap(color, wrong.fleece) < squared_gap(color, right.fleece)
+    }
+  }
+
+  // A shade that the shepherd was shown is never ruled out by the refusal of a different one.
+  claim if result and any right in @examples { right.fleece == color } {
+    any wrong in @counterexamples { wrong.fleece == color }
+  }
+
   @counterexamples.any(wrong => {
     gap = color.squared_distance(wrong.fleece)
     gap == 0 or @examples.all(right => gap < color.squared_distance(right.fleece))
@@ -77,6 +128,11 @@ pub fn Sense.closest(self, candidates: [Sheep]) -> Sheep {
   require not candidates.is_empty()
   claim candidates.has(result)
   claim every other in candidates { fits_at_least_as_well(self, result.fleece, other.fleece) }
+  claim any at, sheep in candidates {
+    sheep == result and every earlier in 0..at {
+      not fits_at_least_as_well(self, candidates[earlier].fleece, result.fleece)
+    }
+  }
 
   heart = @heart()
   candidates.min_by(sheep => (@rules_out(sheep.fleece), heart.squared_distance(sheep.fleece)))

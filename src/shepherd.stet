@@ -72,6 +72,14 @@ pub fn Shepherd.fetch(self, word: Word, flock: Flock) -> Fetched? {
     }
   }
 
+  // A tie goes to the first in the alphabet.
+  claim if result is some(fetched) and @senses.get(word) is some(sense) {
+    every other: SheepName {
+      Int(other) >= Int(fetched.sheep.name)
+        or not fits_at_least_as_well(sense, flock.sheep(other).fleece, fetched.sheep.fleece)
+    }
+  }
+
   sense = try @senses.get(word)
   sheep = sense.closest(flock.everyone())
   Fetched { sheep, confidence: confidence(sense, sheep) }
