@@ -150,6 +150,12 @@ pub fn Sense.admit(edit self, example: Example) {
   claim @examples.last() == example and not @rules_out(example.fleece)
   claim every kept in @examples { kept == example or (old @examples).has(kept) }
   claim every kept in @counterexamples { (old @counterexamples).has(kept) }
+  claim is_admitted(old self, example, self)
+
+  // None of the last five examples is forgotten, unless its shade was refused.
+  claim every earlier in (old @examples).last_items(5) {
+    @examples.has(earlier) or is_refused(old self, earlier.fleece)
+  }
 
   // An example that was refused stays only until there's another to take its place.
   standing = @examples.filter(right => @counterexamples.all(wrong => wrong.fleece != right.fleece))
@@ -165,6 +171,14 @@ pub fn Sense.refuse(edit self, counterexample: Example) {
     kept == counterexample or (old @counterexamples).has(kept)
   }
 
+  claim is_narrowed(old self, counterexample, self)
+
+  // None of the last five refusals is forgotten, and nor is any example of another shade.
+  claim every earlier in (old @counterexamples).last_items(5) { is_refused(self, earlier.fleece) }
+  claim every earlier in old @examples {
+    @examples.has(earlier) or earlier.fleece == counterexample.fleece
+  }
+
   standing = @examples.filter(right => right.fleece != counterexample.fleece)
   if not standing.is_empty() { @examples = standing }
   others = @counterexamples.filter(wrong => wrong.fleece != counterexample.fleece)
@@ -174,3 +188,31 @@ pub fn Sense.refuse(edit self, counterexample: Example) {
 fn with_newest(older: [Example], newest: Example) -> List<Example> {
   older.last_items(memory - 1) + [newest]
 }
+
+// `after` has the last six examples, counting the new one and not those that were refused. Only
+// the refusal of the new one's shade is withdrawn.
+pub spec fn is_admitted(before: Sense, example: Example, after: Sense) -> Bool {
+  standing = before.examples.filter(it => not is_refused(before, it.fleece))
+  after.examples == last_six(standing + [example])
+    and after.counterexamples == other_shades(before.counterexamples, example.fleece)
+}
+
+// `after` has the last six counterexamples, one for each shade. It drops the examples of the
+// refused shade, unless there are no others.
+pub spec fn is_narrowed(before: Sense, refused: Example, after: Sense) -> Bool {
+  standing = other_shades(before.examples, refused.fleece)
+  earlier = other_shades(before.counterexamples, refused.fleece)
+  after.counterexamples == last_six(earlier + [refused])
+    and after.examples == if standing.is_empty() { before.examples } else { standing }
+}
+
+spec fn is_refused(sense: Sense, shade: Color) -> Bool {
+  sense.counterexamples.any(it => it.fleece == shade)
+}
+
+spec fn other_shades(examples: [Example], shade: Color) -> [Example] {
+  examples.filter(it => it.fleece != shade)
+}
+
+// The six is written out, so that a change to `memory` can't change the claims too.
+spec fn last_six(examples: [Example]) -> [Example] { examples[max(examples.size - 6, 0)..] }

@@ -49,6 +49,15 @@ test "the latest word on a shade wins" {
   expect sense.covers(red) and sense.counterexamples.is_empty()
 }
 
+test "the seventh example or counterexample pushes out the first, and no other" {
+  examples = List.filled_by(7, at => shown(dyed(at, 0, 0)))
+  counterexamples = List.filled_by(7, at => shown(dyed(at, 100, 0)))
+  var sense = Sense(examples[0])
+  for example in examples[1..] { sense.admit(example) }
+  for counterexample in counterexamples { sense.refuse(counterexample) }
+  expect sense.examples == examples[1..] and sense.counterexamples == counterexamples[1..]
+}
+
 test "the heart lies among the examples, and the word reaches them all" (sense: Sense) {
   heart = sense.heart()
   expect sense.examples.any(it => it.fleece.red <= heart.red)
