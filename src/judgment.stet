@@ -19,6 +19,20 @@ pub fn Remark.coinage(self) -> Word? {
   }
 }
 
+pub spec fn calls_it(remark: Remark, word: Word) -> Bool {
+  remark is :plain(said) | :stretched(said) | :blended(said, _, _) | :shaded(said, _)
+    and said == word
+}
+
+// Whether the remark's coinage was made from the word.
+pub spec fn is_parent(remark: Remark, word: Word) -> Bool {
+  match remark {
+    :blended(_, nearer, further) => word == nearer or word == further
+    :shaded(_, parent) => word == parent
+    :plain(_) | :stretched(_) | :wordless => false
+  }
+}
+
 // Every word in the remark is in the vocabulary, apart from a coinage, which is new to it.
 pub spec fn is_sayable(remark: Remark, senses: Map<Word, Sense>) -> Bool {
   match remark {
@@ -54,6 +68,10 @@ data Candidate { word: Word, distance: Int, is_covered: Bool, is_remembered: Boo
 
 pub fn judge(name: ShepherdName, senses: Map<Word, Sense>, color: Color) -> Remark {
   claim is_sayable(result, senses)
+  claim if result is :blended(_, nearer, further) { nearer != further }
+
+  // Nobody calls a fleece by a word that they've ruled out for it, which would undo the refusal.
+  claim if result is :plain(word) | :stretched(word) { not senses[word].rules_out(color) }
 
   all = candidates(senses, color)
   best = all.first() else return :wordless
@@ -81,7 +99,11 @@ pub fn judge(name: ShepherdName, senses: Map<Word, Sense>, color: Color) -> Rema
 
 // Best first: a word that has this very shade as an example, and then the nearest.
 fn candidates(senses: Map<Word, Sense>, color: Color) -> List<Candidate> {
-  claim every candidate in result { senses.has(candidate.word) }
+  claim every candidate in result {
+    senses.get(candidate.word) is some(sense) and not sense.rules_out(color)
+  }
+
+  claim every word: Word { result.count(it => it.word == word) <= 1 }
 
   var found = List<Candidate>()
   for word, sense in senses {

@@ -21,6 +21,11 @@ pub fn Example.of(sheep: Sheep, day: Int, source: Source) -> Example {
   Example { day, sheep: sheep.name, fleece: sheep.fleece, source }
 }
 
+// The same for claims, so that a slip in `Example.of` can't change them too.
+pub spec fn sighting(sheep: Sheep, day: Int, source: Source) -> Example {
+  Example { day, sheep: sheep.name, fleece: sheep.fleece, source }
+}
+
 // Being shown a sheep counts for more than having called one so yourself.
 table weight(source: Source) -> Int {
   :player      => 3

@@ -1,8 +1,8 @@
 // One shepherd's vocabulary. Only this module can add to it, and each method that does says how.
 import ./flock { Flock, Sheep }
 import ./hills { SheepName, ShepherdName }
-import ./judgment { Remark, is_sayable, judge }
-import ./sense { Example, Sense, fits_at_least_as_well }
+import ./judgment { Remark, calls_it, is_parent, is_sayable, judge }
+import ./sense { Example, Sense, fits_at_least_as_well, is_admitted, is_narrowed, sighting }
 import ./word { Word }
 
 pub type Shepherd { pub readonly name: ShepherdName, pub readonly senses: Map<Word, Sense> }
@@ -18,6 +18,7 @@ pub fn Shepherd.knows(self, word: Word) -> Bool { @senses.has(word) }
 // Ties the word to a sheep that the shepherd is looking at.
 pub fn Shepherd.learn(edit self, word: Word, example: Example) {
   claim @senses.get(word) is some(sense) and sense.examples.last() == example
+  claim is_learned(old @senses.get(word), example, @senses.get(word))
   claim every other: Word {
     if other != word { @senses.get(other) == (old @senses).get(other) }
   }
@@ -36,6 +37,8 @@ pub fn Shepherd.describe(edit self, sheep: Sheep, day: Int) -> Remark {
   claim every word: Word {
     @knows(word) == ((old self).knows(word) or result.coinage() == word)
   }
+
+  claim has_said(old self, result, sighting(sheep, day, :own_eye), self)
 
   remark = judge(@name, @senses, sheep.fleece)
   example = Example.of(sheep, day, :own_eye)
@@ -94,12 +97,41 @@ fn confidence(sense: Sense, sheep: Sheep) -> Confidence {
 pub fn Shepherd.narrow(edit self, word: Word, counterexample: Example) {
   require @knows(word)
   claim @senses.get(word) is some(sense) and sense.rules_out(counterexample.fleece)
+  claim is_corrected(old @senses.get(word), counterexample, @senses.get(word))
   claim every other: Word {
     if other != word { @senses.get(other) == (old @senses).get(other) }
   }
 
   edit sense = @senses.get(word) else panic("the word is known")
   sense.refuse(counterexample)
+}
+
+// What becomes of a word that's tied to a sheep. It's none before if the word is new.
+pub spec fn is_learned(before: Sense?, example: Example, after: Sense?) -> Bool {
+  now = after else return false
+  was = before else return now.examples == [example] and now.counterexamples.is_empty()
+  is_admitted(was, example, now)
+}
+
+// What becomes of a word that a sheep turns out not to fit.
+pub spec fn is_corrected(before: Sense?, counterexample: Example, after: Sense?) -> Bool {
+  before is some(was) and after is some(now) and is_narrowed(was, counterexample, now)
+}
+
+// What a remark about a sheep does to each of the speaker's words.
+pub spec fn has_said(before: Shepherd, remark: Remark, seen: Example, after: Shepherd) -> Bool {
+  every word: Word {
+    was = before.senses.get(word)
+    now = after.senses.get(word)
+    if calls_it(remark, word) {
+      is_old = was is some(sense) and sense.examples.any(it => it.fleece == seen.fleece)
+      if is_old { now == was } else { is_learned(was, seen, now) }
+    } else if is_parent(remark, word) {
+      is_corrected(was, seen, now)
+    } else {
+      now == was
+    }
+  }
 }
 
 // A refused sheep isn't brought straight back, unless the whole flock is ruled out.
