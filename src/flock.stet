@@ -8,6 +8,7 @@ pub data Sheep { name: SheepName, fleece: Color, hill: Hill }
 // Both lists are in the order of SheepName.
 pub type Flock { fleeces: List<Color>, hills: List<Hill> }
   claim @fleeces.size == SheepName.all.size and @hills.size == SheepName.all.size
+  claim every hill: Hill { @hills.count_of(hill) == 4 }
 
 // Each hill leans toward one dye, which gives its dialect somewhere to drift.
 table at_start(name: SheepName) -> (Hill, Color) {
@@ -44,10 +45,19 @@ pub fn Flock.everyone(self) -> List<Sheep> {
 }
 
 pub fn Flock.grazing_on(self, hill: Hill) -> List<Sheep> {
+  claim result.size == 4
+  claim every sheep in result { sheep == @sheep(sheep.name) and sheep.hill == hill }
+  claim every i in 0..4 {
+    every j in 0..i { result[i].name != result[j].name }
+  }
+
   @everyone().filter(sheep => sheep.hill == hill)
 }
 
 pub fn Flock.any_on(self, hill: Hill, edit rng: random.Rng) -> SheepName {
+  claim never panics
+  claim @sheep(result).hill == hill
+
   sheep = rng.choice(@grazing_on(hill)) else panic("every hill has four sheep")
   sheep.name
 }
@@ -61,6 +71,9 @@ pub data Change { name: SheepName, before: Color, after: Color }
 pub fn Flock.bump(edit self, a: SheepName, b: SheepName) -> (Change, Change) {
   require a != b
   claim is_blend(old @sheep(a).fleece, old @sheep(b).fleece, @sheep(a).fleece, @sheep(b).fleece)
+  claim result.0 == Change { name: a, before: old @sheep(a).fleece, after: @sheep(a).fleece }
+  claim result.1 == Change { name: b, before: old @sheep(b).fleece, after: @sheep(b).fleece }
+  claim @hills == old @hills
   claim every other: SheepName {
     if other != a and other != b { @sheep(other) == (old self).sheep(other) }
   }

@@ -1,7 +1,7 @@
 // What the sheep get up to overnight. Bumps alone would turn the whole flock dun, so mishaps bring
 // in fresh color.
 import random
-import ./color { Color, dyed }
+import ./color { Color, dyed, is_blend }
 import ./flock { Change, Flock }
 import ./hills { Hill, SheepName }
 
@@ -27,6 +27,11 @@ pub type Happening =
   | strayed(SheepName, SheepName)  // They have swapped hills.
 
 pub fn pass(edit flock: Flock, edit rng: random.Rng) -> List<Happening> {
+  claim never panics
+  claim every happening in result {
+    if happening is :bumped(a, b) { is_blend(a.before, b.before, a.after, b.after) }
+  }
+
   var happenings = List<Happening>()
   for hill in Hill.all {
     var sheep = flock.grazing_on(hill)
