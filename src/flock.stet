@@ -47,6 +47,7 @@ pub fn Flock.everyone(self) -> List<Sheep> {
 pub fn Flock.grazing_on(self, hill: Hill) -> List<Sheep> {
   claim result.size == 4
   claim every sheep in result { sheep == @sheep(sheep.name) and sheep.hill == hill }
+  claim every name: SheepName { @sheep(name).hill != hill or result.has(@sheep(name)) }
   claim every i in 0..4 {
     every j in 0..i { result[i].name != result[j].name }
   }

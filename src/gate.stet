@@ -3,8 +3,8 @@ import random
 import ./flock { Flock, Sheep }
 import ./hills { ShepherdName }
 import ./judgment { boldness }
-import ./sense { Example }
-import ./shepherd { Shepherd }
+import ./sense { Example, Sense, sighting }
+import ./shepherd { Shepherd, is_learned }
 import ./word { Word, is_compound }
 
 // The pairs of neighbors. The second and the fourth gates are between hills.
@@ -26,9 +26,10 @@ pub data Offer { teacher: ShepherdName, pupil: ShepherdName, word: Word, sheep: 
 // before anything else.
 pub fn choose_offer(a: Shepherd, b: Shepherd, flock: Flock, edit rng: random.Rng) -> Offer? {
   claim if result is some(offer) {
-    (offer.teacher == a.name and a.knows(offer.word))
-      or (offer.teacher == b.name and b.knows(offer.word))
+    is_fair_offer(offer, a, b, flock) or is_fair_offer(offer, b, a, flock)
   }
+
+  claim if has_news(a, b, flock) or has_news(b, a, flock) { result is not none }
 
   all = offers(a, b, flock) + offers(b, a, flock)
   news = all.filter(it => not is_compound(it.word) and not (a.knows(it.word) and b.knows(it.word)))
@@ -36,14 +37,49 @@ pub fn choose_offer(a: Shepherd, b: Shepherd, flock: Flock, edit rng: random.Rng
   if choices.is_empty() { none } else { choices[rng.below(choices.size)] }
 }
 
+// The teacher knows the word, and points at a sheep of their own hill, just as it is. They
+// haven't ruled it out for that word, and the pupil doesn't already agree.
+pub spec fn is_fair_offer(offer: Offer, teacher: Shepherd, pupil: Shepherd, flock: Flock) -> Bool {
+  sense = teacher.senses.get(offer.word) else return false
+  fleece = offer.sheep.fleece
+  offer.teacher == teacher.name
+    and offer.pupil == pupil.name
+    and offer.sheep == flock.sheep(offer.sheep.name)
+    and offer.sheep.hill == teacher.name.hill
+    and not sense.rules_out(fleece)
+    and not (pupil.senses.get(offer.word) is some(theirs) and theirs.covers(fleece))
+}
+
+// The teacher has a word that the pupil lacks, and a sheep like it to point at.
+spec fn has_news(teacher: Shepherd, pupil: Shepherd, flock: Flock) -> Bool {
+  any word, sense in teacher.senses {
+    not pupil.knows(word) and can_show(sense, flock.grazing_on(teacher.name.hill))
+  }
+}
+
+spec fn can_show(sense: Sense, nearby: [Sheep]) -> Bool {
+  any sheep in nearby {
+    not sense.rules_out(sheep.fleece) and sense.heart().distance(sheep.fleece) <= 50
+  }
+}
+
 // The teacher has only their own hill's sheep to point at, and skips what the pupil agrees with.
 fn offers(teacher: Shepherd, pupil: Shepherd, flock: Flock) -> List<Offer> {
-  claim every offer in result { offer.teacher == teacher.name and teacher.knows(offer.word) }
+  claim every offer in result { is_fair_offer(offer, teacher, pupil, flock) }
+  claim if has_news(teacher, pupil, flock) { not result.is_empty() }
 
   nearby = flock.grazing_on(teacher.name.hill)
   var found = List<Offer>()
   for word, sense in teacher.senses {
+    invariant not found.is_empty() or every done, meaning in teacher.senses {
+      _rest.has(done) or pupil.knows(done) or not can_show(meaning, nearby)
+    }
+
     sheep = sense.closest(nearby)
+    prove if can_show(sense, nearby) {
+      not sense.rules_out(sheep.fleece) and sense.heart().distance(sheep.fleece) <= 50
+    }
+
     if sense.rules_out(sheep.fleece) or sense.heart().distance(sheep.fleece) > makeshift {
       continue
     }
@@ -63,6 +99,25 @@ pub fn receive(edit pupil: Shepherd, offer: Offer, day: Int) -> Response {
   claim every word: Word {
     pupil.knows(word) == ((old pupil).knows(word) or (result == :learned and word == offer.word))
   }
+
+  claim (result is :learned | :prefers(_)) == not (old pupil).knows(offer.word)
+  claim every word: Word {
+    was = (old pupil).senses.get(word)
+    if word == offer.word and result is :learned | :persuaded {
+      is_learned(was, sighting(offer.sheep, day, :neighbor(offer.teacher)), pupil.senses.get(word))
+    } else {
+      pupil.senses.get(word) == was
+    }
+  }
+
+  // No neighbor can undo a refusal.
+  claim if (old pupil).senses.get(offer.word) is some(sense)
+      and sense.rules_out(offer.sheep.fleece) {
+    result == :quarreled
+  }
+
+  // A simple word that's new to the pupil is always taken.
+  claim if not (old pupil).knows(offer.word) and not is_compound(offer.word) { result == :learned }
 
   response = respond(pupil, offer)
   if response is :learned | :persuaded {

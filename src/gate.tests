@@ -20,6 +20,13 @@ test "a teacher points at the nearest sheep on their own hill, and news comes fi
     == offer_of(:cora, :bram, "ember", :otto)
 }
 
+test "a teacher doesn't point at a sheep that they've ruled out" {
+  var rng = random.new(1), ada = taught(:ada, [("ember", :gussie)])
+  expect choose_offer(ada, Shepherd(:bram), Flock(), edit rng) is not none
+  for sheep in Flock().grazing_on(:fell) { ada.narrow("ember", Example.of(sheep, 1, :player)) }
+  expect choose_offer(ada, Shepherd(:bram), Flock(), edit rng) is none
+}
+
 test "nothing is taught if the two agree, or if there's nothing like it to point at" {
   var rng = random.new(1)
   ada = taught(:ada, [("ember", :gussie), ("soot", :rolo)])
