@@ -1,13 +1,15 @@
 // The whole world of one game, and what the player can do in it.
 import random
+import ./color { is_blend }
 import ./flock { Change, Flock, Sheep }
 import ./gate { Offer, Response, gates }
 import ./hills { SheepName, ShepherdName }
-import ./judgment { Remark }
+import ./judgment { Remark, is_sayable }
 import ./night { Happening }
 import ./notebook { Incident, Muddle, Notebook, Origin }
+import ./rules { has_shown, meaning, today }
 import ./sense { Example }
-import ./shepherd { Fetched, Shepherd }
+import ./shepherd { Fetched, Shepherd, has_said }
 import ./word { Word }
 
 // What a shepherd was asked for, and what they brought, which is nothing if they were puzzled.
@@ -16,14 +18,17 @@ pub data Request { shepherd: ShepherdName, word: Word, brought: SheepName? }
 pub type Valley {
   pub readonly day: Int = 1,
   pub readonly flock: Flock,
-  pub readonly shepherds: List<Shepherd>,  // In the order of ShepherdName.
+  pub readonly shepherds: List<Shepherd>,
   pub readonly notebook: Notebook = Notebook(),
   rng: random.Rng,
   open_request: Request? = none,  // Awaits a yes or a no, until any fleece or word changes.
 }
   claim @shepherds.size == ShepherdName.all.size
+  claim every at, shepherd in @shepherds { Int(shepherd.name) == at }
 
 pub fn Valley.new(seed: u64) -> Valley {
+  claim every shepherd in result.shepherds { shepherd.senses.is_empty() }
+
   Valley {
     flock: Flock(),
     shepherds: ShepherdName.all.map(name => Shepherd(name)),
@@ -31,10 +36,24 @@ pub fn Valley.new(seed: u64) -> Valley {
   }
 }
 
-pub fn Valley.shepherd(self, name: ShepherdName) -> read Shepherd { @shepherds[Int(name)] }
+pub fn Valley.shepherd(self, name: ShepherdName) -> read Shepherd {
+  claim result.name == name
+
+  @shepherds[Int(name)]
+}
 
 pub fn Valley.bump(edit self, a: SheepName, b: SheepName) -> (Change, Change) {
   require a != b
+  claim identical(@shepherds, old @shepherds)
+  claim is_blend(
+    old @flock.sheep(a).fleece,
+    old @flock.sheep(b).fleece,
+    @flock.sheep(a).fleece,
+    @flock.sheep(b).fleece,
+  )
+  claim every other: SheepName {
+    if other != a and other != b { @flock.sheep(other) == (old @flock).sheep(other) }
+  }
 
   @open_request = none
   @flock.bump(a, b)
@@ -42,14 +61,24 @@ pub fn Valley.bump(edit self, a: SheepName, b: SheepName) -> (Change, Change) {
 
 // Names a fleece aloud. Returns who heard, which is the shepherds of the hill where the sheep is.
 pub fn Valley.name(edit self, sheep: SheepName, word: Word) -> List<ShepherdName> {
+  claim every who: ShepherdName { result.has(who) == (who.hill == @flock.sheep(sheep).hill) }
+  claim has_shown(old self, result, sheep, word, self)
+
   hill = @flock.sheep(sheep).hill
   hearers = ShepherdName.all.filter(name => name.hill == hill)
-  for hearer in hearers { @tell(hearer, sheep, word) }
+  for at, hearer in hearers {
+    invariant has_shown(old self, hearers[..at], sheep, word, self)
+
+    @tell(hearer, sheep, word)
+  }
+
   hearers
 }
 
 // Shows a sheep to one shepherd, out of the others' hearing.
 pub fn Valley.tell(edit self, hearer: ShepherdName, sheep: SheepName, word: Word) {
+  claim has_shown(old self, [hearer], sheep, word, self)
+
   @open_request = none
   @shepherds[Int(hearer)].learn(word, @pointing_at(sheep))
   @notebook.note_use(word, Origin { day: @day, sheep, coiner: none })
@@ -75,6 +104,12 @@ pub fn Valley.ask(edit self, name: ShepherdName, word: Word) -> Fetched? {
 
 // Six sheep at once are only for comparing, so there's no yes or no to give.
 pub fn Valley.ask_everyone(edit self, word: Word) -> List<(ShepherdName, Fetched?)> {
+  claim result.size == 6 and every at, (who, answer) in result {
+    Int(who) == at and answer == @shepherd(who).fetch(word, @flock)
+  }
+
+  claim identical(@shepherds, old @shepherds)
+
   answers = ShepherdName.all.map(name => (name, @ask(name, word)))
   @open_request = none
   answers
@@ -84,6 +119,18 @@ pub fn Valley.ask_everyone(edit self, word: Word) -> List<(ShepherdName, Fetched
 pub data Description { shepherd: ShepherdName, sheep: Sheep, remark: Remark }
 
 pub fn Valley.describe(edit self, name: ShepherdName, sheep_name: SheepName) -> Description {
+  claim result.shepherd == name and result.sheep == @flock.sheep(sheep_name)
+  claim is_sayable(result.remark, old @shepherd(name).senses)
+  claim has_said(
+    old @shepherd(name),
+    result.remark,
+    today(self, sheep_name, :own_eye),
+    @shepherd(name),
+  )
+  claim every other: ShepherdName {
+    other == name or identical(@shepherd(other), (old self).shepherd(other))
+  }
+
   @open_request = none
   sheep = @flock.sheep(sheep_name)
   remark = @shepherds[Int(name)].describe(sheep, @day)
@@ -187,6 +234,8 @@ fn Valley.meet_at_gates(edit self) -> List<Exchange> {
 }
 
 pub fn Valley.start_day(edit self) -> List<Happening> {
+  claim @day == old @day + 1 and identical(@shepherds, old @shepherds)
+
   @open_request = none
   @day += 1
   night.pass(edit @flock, edit @rng)
