@@ -1,8 +1,8 @@
 // The terms in which the valley's claims say who may learn what. None of this is compiled.
 import ./hills { SheepName, ShepherdName }
 import ./sense { Example, Sense, Source, sighting }
-import ./shepherd { is_learned }
-import ./valley { Valley }
+import ./shepherd { is_corrected, is_learned }
+import ./valley { Request, Valley }
 import ./word { Word }
 
 // What a shepherd takes a word to mean, which is none if they don't know it.
@@ -32,6 +32,49 @@ pub spec fn has_shown(
       } else {
         now == was
       }
+    }
+  }
+}
+
+// A no refuses the sheep that was brought, unless the one that was meant has the same fleece.
+pub spec fn refused_sheep(valley: Valley, request: Request, meant: SheepName?) -> SheepName? {
+  brought = try request.brought
+  right = meant else return brought
+  if valley.flock.sheep(right).fleece == valley.flock.sheep(brought).fleece {
+    none
+  } else {
+    brought
+  }
+}
+
+pub spec fn is_ruled_out(valley: Valley, who: ShepherdName, word: Word, sheep: SheepName) -> Bool {
+  meaning(valley, who, word) is some(sense) and sense.rules_out(valley.flock.sheep(sheep).fleece)
+}
+
+// The shepherd who was asked has narrowed the word by any sheep that was refused, and then tied it
+// to any that was meant. No other shepherd or word has changed.
+pub spec fn has_heard_no(
+  before: Valley,
+  request: Request,
+  meant: SheepName?,
+  after: Valley,
+) -> Bool {
+  was = meaning(before, request.shepherd, request.word)
+  now = meaning(after, request.shepherd, request.word)
+  is_heard = match (refused_sheep(before, request, meant), meant) {
+    (none, none) => now == was
+    (none, some(right)) => is_learned(was, today(before, right, :player), now)
+    (some(wrong), none) => is_corrected(was, today(before, wrong, :player), now)
+    (some(wrong), some(right)) => any between: Sense {
+      is_corrected(was, today(before, wrong, :player), between)
+        and is_learned(between, today(before, right, :player), now)
+    }
+  }
+
+  is_heard and every who: ShepherdName {
+    every word: Word {
+      (who == request.shepherd and word == request.word)
+        or meaning(after, who, word) == meaning(before, who, word)
     }
   }
 }

@@ -7,7 +7,7 @@ import ./hills { SheepName, ShepherdName }
 import ./judgment { Remark, is_sayable }
 import ./night { Happening }
 import ./notebook { Incident, Muddle, Notebook, Origin }
-import ./rules { has_shown, meaning, today }
+import ./rules { has_heard_no, has_shown, is_ruled_out, refused_sheep, today }
 import ./sense { Example }
 import ./shepherd { Fetched, Shepherd, has_said }
 import ./word { Word }
@@ -25,6 +25,11 @@ pub type Valley {
 }
   claim @shepherds.size == ShepherdName.all.size
   claim every at, shepherd in @shepherds { Int(shepherd.name) == at }
+
+  // A shepherd who brought a sheep knows the word, so they can be corrected and can repeat it.
+  claim if @open_request is some(request) and request.brought is not none {
+    @shepherds[Int(request.shepherd)].senses.has(request.word)
+  }
 
 pub fn Valley.new(seed: u64) -> Valley {
   claim every shepherd in result.shepherds { shepherd.senses.is_empty() }
@@ -94,6 +99,7 @@ fn Valley.pointing_at(self, sheep: SheepName) -> Example {
 
 pub fn Valley.ask(edit self, name: ShepherdName, word: Word) -> Fetched? {
   claim result == old @shepherd(name).fetch(word, @flock)
+  claim @open_request == Request { shepherd: name, word, brought: result?.sheep.name }
   claim identical(@shepherds, old @shepherds)
 
   answer = @shepherd(name).fetch(word, @flock)
@@ -155,6 +161,14 @@ pub table Misstep | message: Str {
 }
 
 pub fn Valley.say_yes(edit self) -> (Request, Lesson) {
+  claim if old @open_request is some(request) and request.brought is some(sheep) {
+    succeeds
+      and result == (request, :confirmed(sheep))
+      and has_shown(old self, [request.shepherd], sheep, request.word, self)
+  } else {
+    fails and identical(self, old self)
+  }
+
   request = @open_request else fail Misstep.no_request
   brought = request.brought else fail Misstep.nothing_brought
   @tell(request.shepherd, brought, request.word)
@@ -165,6 +179,21 @@ pub fn Valley.say_no(edit self, meant: SheepName?) -> (Request, Lesson) {
   claim if succeeds and result.1 is :refused(wrong) | :corrected(wrong, _) {
     @shepherd(result.0.shepherd).senses.get(result.0.word) is some(sense)
       and sense.rules_out(@flock.sheep(wrong).fleece)
+  }
+
+  claim if old @open_request is some(request)
+      and (request.brought is not none or meant is not none) {
+    succeeds and result.0 == request and has_heard_no(old self, request, meant, self)
+  } else {
+    fails and identical(self, old self)
+  }
+
+  // The sheep isn't brought straight back, while there's any other that isn't ruled out.
+  claim if old @open_request is some(request)
+      and refused_sheep(old self, request, meant) is some(wrong) {
+    if @shepherd(request.shepherd).fetch(request.word, @flock)?.sheep.name == wrong {
+      every other: SheepName { is_ruled_out(self, request.shepherd, request.word, other) }
+    }
   }
 
   request = @open_request else fail Misstep.no_request
