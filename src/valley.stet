@@ -7,7 +7,10 @@ import ./hills { SheepName, ShepherdName }
 import ./judgment { Remark, is_sayable }
 import ./night { Happening }
 import ./notebook { Incident, Muddle, Notebook, Origin }
-import ./rules { has_heard_no, has_shown, is_ruled_out, refused_sheep, today }
+import ./rules {
+  can_offer, has_coined, has_heard_no, has_shown, has_talked, is_fair_description, is_fair_exchange,
+  is_ruled_out, knows, refused_sheep, today,
+}
 import ./sense { Example }
 import ./shepherd { Fetched, Shepherd, has_said }
 import ./word { Word }
@@ -230,27 +233,68 @@ pub data Evening { descriptions: List<Description>, exchanges: List<Exchange> }
 
 // Each shepherd who has any words describes one of their sheep, and then the neighbors meet.
 pub fn Valley.end_day(edit self) -> Evening {
-  @open_request = none
-  var descriptions = List<Description>()
-  for name in ShepherdName.all {
-    if @shepherd(name).senses.is_empty() { continue }
-    descriptions.push(@describe(name, @flock.any_on(name.hill, edit @rng)))
+  claim every description in result.descriptions { is_fair_description(old self, description) }
+  claim every exchange in result.exchanges { is_fair_exchange(exchange, self) }
+
+  // A word passes only one gate in an evening.
+  claim every exchange in result.exchanges {
+    knows(old self, exchange.offer.teacher, exchange.offer.word)
+      or has_coined(result, exchange.offer.teacher, exchange.offer.word)
   }
 
+  claim has_talked(old self, result, self)
+
+  @open_request = none
+  descriptions = @count_sheep()
   exchanges = @meet_at_gates()
   Evening { descriptions, exchanges }
 }
 
+fn Valley.count_sheep(edit self) -> List<Description> {
+  claim every description in result { is_fair_description(old self, description) }
+  claim has_talked(old self, Evening { descriptions: result, exchanges: [] }, self)
+
+  var descriptions = List<Description>()
+  for at, name in ShepherdName.all {
+    invariant every description in descriptions { is_fair_description(old self, description) }
+    invariant has_talked(old self, Evening { descriptions, exchanges: [] }, self)
+    invariant every later: ShepherdName {
+      Int(later) < at or identical(@shepherd(later), (old self).shepherd(later))
+    }
+
+    if @shepherd(name).senses.is_empty() { continue }
+    descriptions.push(@describe(name, @flock.any_on(name.hill, edit @rng)))
+  }
+
+  descriptions
+}
+
 // Every lesson is chosen before any is heard, so a word passes only one gate in an evening.
 fn Valley.meet_at_gates(edit self) -> List<Exchange> {
+  claim every exchange in result {
+    is_fair_exchange(exchange, self)
+      and knows(old self, exchange.offer.teacher, exchange.offer.word)
+  }
+
+  claim has_talked(old self, Evening { descriptions: [], exchanges: result }, self)
+
   var offers = List<Offer>()
   for (a, b) in gates {
+    invariant every offer in offers { can_offer(self, offer) }
+
     chosen = gate.choose_offer(@shepherds[Int(a)], @shepherds[Int(b)], @flock, edit @rng)
     if chosen is some(offer) { offers.push(offer) }
   }
 
   var exchanges = List<Exchange>()
   for offer in offers {
+    invariant every exchange in exchanges {
+      is_fair_exchange(exchange, self)
+        and knows(old self, exchange.offer.teacher, exchange.offer.word)
+    }
+
+    invariant has_talked(old self, Evening { descriptions: [], exchanges }, self)
+
     response = gate.receive(edit @shepherds[Int(offer.pupil)], offer, @day)
     if response == :quarreled {
       @note(offer.word, offer.pupil, :quarreled(offer.teacher, offer.sheep.name))
