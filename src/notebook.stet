@@ -21,6 +21,9 @@ pub fn Notebook.new() -> Notebook { Notebook {} }
 
 // Only the first use of each word is kept.
 pub fn Notebook.note_use(edit self, word: Word, origin: Origin) {
+  claim @origin(word) == ((old self).origin(word) else origin)
+  claim every other: Word { other == word or @origin(other) == (old self).origin(other) }
+
   if not @origins.has(word) { @origins[word] = origin }
 }
 

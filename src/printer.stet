@@ -28,6 +28,8 @@ pub fn show_word(edit page: Page, valley: Valley, word: Word) {
 }
 
 fn show_entry(edit page: Page, valley: Valley, entry: Entry, max_incidents: Size?) {
+  proved require valley.notebook.origin(entry.word) is not none
+
   origin = valley.notebook.origin(entry.word) else panic("each word is noted as it's first used")
   page.say("{starred(entry.word)} ({etymology(origin)})")
   for dialect in entry.dialects() {

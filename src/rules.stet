@@ -136,6 +136,16 @@ pub spec fn has_talked(before: Valley, talk: Evening, after: Valley) -> Bool {
   }
 }
 
+pub proof fn talks_add_up(a: Valley, first: Evening, b: Valley, second: Evening, c: Valley) {
+  require has_talked(a, first, b), has_talked(b, second, c), a.day == b.day
+  claim every both: Evening {
+    if both.descriptions == first.descriptions + second.descriptions
+        and both.exchanges == first.exchanges + second.exchanges {
+      has_talked(a, both, c)
+    }
+  }
+}
+
 pub spec fn has_coined(talk: Evening, who: ShepherdName, word: Word) -> Bool {
   any it in talk.descriptions { it.shepherd == who and it.remark.coinage() == word }
 }

@@ -9,7 +9,7 @@ import ./night { Happening }
 import ./notebook { Incident, Muddle, Notebook, Origin }
 import ./rules {
   can_offer, has_coined, has_heard_no, has_shown, has_talked, is_fair_description, is_fair_exchange,
-  is_ruled_out, knows, refused_sheep, today,
+  is_ruled_out, knows, refused_sheep, talks_add_up, today,
 }
 import ./sense { Example }
 import ./shepherd { Fetched, Shepherd, has_said }
@@ -28,6 +28,11 @@ pub type Valley {
 }
   claim @shepherds.size == ShepherdName.all.size
   claim every at, shepherd in @shepherds { Int(shepherd.name) == at }
+
+  // Every word in use has an origin, for the dictionary to give.
+  claim every shepherd in @shepherds {
+    every word, _ in shepherd.senses { @notebook.origin(word) is not none }
+  }
 
   // A shepherd who brought a sheep knows the word, so they can be corrected and can repeat it.
   claim if @open_request is some(request) and request.brought is not none {
@@ -294,16 +299,35 @@ fn Valley.meet_at_gates(edit self) -> List<Exchange> {
     }
 
     invariant has_talked(old self, Evening { descriptions: [], exchanges }, self)
+    invariant every waiting in offers { can_offer(self, waiting) }
 
-    response = gate.receive(edit @shepherds[Int(offer.pupil)], offer, @day)
-    if response == :quarreled {
-      @note(offer.word, offer.pupil, :quarreled(offer.teacher, offer.sheep.name))
-    }
-
-    exchanges.push(Exchange { offer, response })
+    spec before = self
+    exchange = Exchange { offer, response: @hear(offer) }
+    proof talks_add_up(
+      old self,
+      Evening { descriptions: [], exchanges },
+      before,
+      Evening { descriptions: [], exchanges: [exchange] },
+      self,
+    )
+    exchanges.push(exchange)
   }
 
   exchanges
+}
+
+fn Valley.hear(edit self, offer: Offer) -> Response {
+  proved require can_offer(self, offer)
+  spec exchange = Exchange { offer, response: result }
+  claim is_fair_exchange(exchange, self)
+  claim has_talked(old self, Evening { descriptions: [], exchanges: [exchange] }, self)
+
+  response = gate.receive(edit @shepherds[Int(offer.pupil)], offer, @day)
+  if response == :quarreled {
+    @note(offer.word, offer.pupil, :quarreled(offer.teacher, offer.sheep.name))
+  }
+
+  response
 }
 
 pub fn Valley.start_day(edit self) -> List<Happening> {
