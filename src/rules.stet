@@ -1,4 +1,5 @@
 // The terms in which the valley's claims say who may learn what. None of this is compiled.
+import ./color { Color }
 import ./flock { Sheep }
 import ./gate { Offer }
 import ./hills { SheepName, ShepherdName }
@@ -28,6 +29,32 @@ spec fn counterexamples(sense: Sense?) -> [Example] {
 // A sheep as it looks just now.
 pub spec fn today(valley: Valley, sheep: SheepName, source: Source) -> Example {
   sighting(valley.flock.sheep(sheep), valley.day, source)
+}
+
+// Nobody has forgotten a word. Whatever a shepherd remembers for one, they either remembered for
+// it before, or it's a sheep of the flock, with today's date and the fleece that it has today.
+pub spec fn learns_only_from_sight(before: Valley, after: Valley) -> Bool {
+  every who: ShepherdName {
+    every word: Word {
+      was = meaning(before, who, word)
+      now = meaning(after, who, word)
+      (was is none or now is not none)
+        and every seen in examples(now) { examples(was).has(seen) or is_fresh(before, seen) }
+        and every seen in counterexamples(now) {
+          counterexamples(was).has(seen) or is_fresh(before, seen)
+        }
+    }
+  }
+}
+
+pub proof fn sightings_add_up(a: Valley, b: Valley, c: Valley) {
+  require learns_only_from_sight(a, b), learns_only_from_sight(b, c)
+  require a.day == b.day and a.flock == b.flock
+  claim learns_only_from_sight(a, c)
+}
+
+spec fn is_fresh(valley: Valley, seen: Example) -> Bool {
+  seen.day == valley.day and seen.fleece == valley.flock.sheep(seen.sheep).fleece
 }
 
 // The hearers have tied the word to the sheep. No other shepherd or word has changed.
@@ -62,6 +89,10 @@ pub spec fn refused_sheep(valley: Valley, request: Request, meant: SheepName?) -
   }
 }
 
+pub spec fn has_refused(valley: Valley, who: ShepherdName, word: Word, shade: Color) -> Bool {
+  any wrong in counterexamples(meaning(valley, who, word)) { wrong.fleece == shade }
+}
+
 pub spec fn is_ruled_out(valley: Valley, who: ShepherdName, word: Word, sheep: SheepName) -> Bool {
   meaning(valley, who, word) is some(sense) and sense.rules_out(valley.flock.sheep(sheep).fleece)
 }
@@ -86,7 +117,11 @@ pub spec fn has_heard_no(
     }
   }
 
-  is_heard and every who: ShepherdName {
+  is_heard and changes_only(before, request, after)
+}
+
+pub spec fn changes_only(before: Valley, request: Request, after: Valley) -> Bool {
+  every who: ShepherdName {
     every word: Word {
       (who == request.shepherd and word == request.word)
         or meaning(after, who, word) == meaning(before, who, word)

@@ -1,6 +1,6 @@
 // The whole world of one game, and what the player can do in it.
 import random
-import ./color { is_blend }
+import ./color { Color, is_blend }
 import ./flock { Change, Flock, Sheep }
 import ./gate { Offer, Response, gates }
 import ./hills { SheepName, ShepherdName }
@@ -8,11 +8,12 @@ import ./judgment { Remark, is_sayable }
 import ./night { Happening }
 import ./notebook { Incident, Muddle, Notebook, Origin }
 import ./rules {
-  can_offer, has_coined, has_heard_no, has_shown, has_talked, is_fair_description, is_fair_exchange,
-  is_ruled_out, knows, refused_sheep, talks_add_up, today,
+  can_offer, changes_only, has_coined, has_heard_no, has_refused, sightings_add_up, has_shown,
+  has_talked, is_fair_description, is_fair_exchange, is_ruled_out, knows, learns_only_from_sight,
+  meaning, refused_sheep, talks_add_up, today,
 }
 import ./sense { Example }
-import ./shepherd { Fetched, Shepherd, has_said }
+import ./shepherd { Fetched, Shepherd, has_said, is_corrected }
 import ./word { Word }
 
 // What a shepherd was asked for, and what they brought, which is nothing if they were puzzled.
@@ -38,6 +39,11 @@ pub type Valley {
   claim if @open_request is some(request) and request.brought is not none {
     @shepherds[Int(request.shepherd)].senses.has(request.word)
   }
+
+  // These cover any method that's added later, too.
+  claim every method { learns_only_from_sight(old self, self) }
+  claim every method except [bump, start_day] { @flock == old @flock }
+  claim every method except [start_day] { @day == old @day }
 
 pub fn Valley.new(seed: u64) -> Valley {
   claim every shepherd in result.shepherds { shepherd.senses.is_empty() }
@@ -91,6 +97,13 @@ pub fn Valley.name(edit self, sheep: SheepName, word: Word) -> List<ShepherdName
 // Shows a sheep to one shepherd, out of the others' hearing.
 pub fn Valley.tell(edit self, hearer: ShepherdName, sheep: SheepName, word: Word) {
   claim has_shown(old self, [hearer], sheep, word, self)
+
+  // It withdraws no refusal of any other shade.
+  claim every shade: Color {
+    if has_refused(old self, hearer, word, shade) and shade != @flock.sheep(sheep).fleece {
+      has_refused(self, hearer, word, shade)
+    }
+  }
 
   @open_request = none
   @shepherds[Int(hearer)].learn(word, @pointing_at(sheep))
@@ -209,14 +222,27 @@ pub fn Valley.say_no(edit self, meant: SheepName?) -> (Request, Lesson) {
     request.brought.map(name => @flock.sheep(name)),
     meant.map(name => @flock.sheep(name)),
   )
-  if lesson is :refused(wrong) | :corrected(wrong, _) {
-    @shepherds[Int(request.shepherd)].narrow(request.word, @pointing_at(wrong))
-    @note(request.word, request.shepherd, :wrong_sheep(wrong, meant))
-  }
-
+  if lesson is :refused(wrong) | :corrected(wrong, _) { @correct(request, wrong, meant) }
+  spec corrected = self
   if meant is some(sheep) { @tell(request.shepherd, sheep, request.word) }
   @open_request = none
+  proof sightings_add_up(old self, corrected, self)
+
   (request, lesson)
+}
+
+fn Valley.correct(edit self, request: Request, wrong: SheepName, meant: SheepName?) {
+  proved require knows(self, request.shepherd, request.word)
+  claim is_corrected(
+    meaning(old self, request.shepherd, request.word),
+    today(self, wrong, :player),
+    meaning(self, request.shepherd, request.word),
+  )
+  claim has_refused(self, request.shepherd, request.word, @flock.sheep(wrong).fleece)
+  claim changes_only(old self, request, self)
+
+  @shepherds[Int(request.shepherd)].narrow(request.word, @pointing_at(wrong))
+  @note(request.word, request.shepherd, :wrong_sheep(wrong, meant))
 }
 
 fn lesson_from_no(brought: Sheep?, meant: Sheep?) -> Lesson {
@@ -235,6 +261,13 @@ pub data Exchange { offer: Offer, response: Response }
 
 // All that was said at the end of a day.
 pub data Evening { descriptions: List<Description>, exchanges: List<Exchange> }
+
+// The two halves of an evening, for claims about one of them.
+spec fn remarks(descriptions: List<Description>) -> Evening {
+  Evening { descriptions, exchanges: [] }
+}
+
+spec fn lessons(exchanges: List<Exchange>) -> Evening { Evening { descriptions: [], exchanges } }
 
 // Each shepherd who has any words describes one of their sheep, and then the neighbors meet.
 pub fn Valley.end_day(edit self) -> Evening {
@@ -257,18 +290,22 @@ pub fn Valley.end_day(edit self) -> Evening {
 
 fn Valley.count_sheep(edit self) -> List<Description> {
   claim every description in result { is_fair_description(old self, description) }
-  claim has_talked(old self, Evening { descriptions: result, exchanges: [] }, self)
+  claim has_talked(old self, remarks(result), self)
 
   var descriptions = List<Description>()
   for at, name in ShepherdName.all {
     invariant every description in descriptions { is_fair_description(old self, description) }
-    invariant has_talked(old self, Evening { descriptions, exchanges: [] }, self)
+    invariant has_talked(old self, remarks(descriptions), self)
     invariant every later: ShepherdName {
       Int(later) < at or identical(@shepherd(later), (old self).shepherd(later))
     }
 
     if @shepherd(name).senses.is_empty() { continue }
-    descriptions.push(@describe(name, @flock.any_on(name.hill, edit @rng)))
+    sheep = @flock.any_on(name.hill, edit @rng)
+    spec before = self
+    description = @describe(name, sheep)
+    proof talks_add_up(old self, remarks(descriptions), before, remarks([description]), self)
+    descriptions.push(description)
   }
 
   descriptions
@@ -281,7 +318,7 @@ fn Valley.meet_at_gates(edit self) -> List<Exchange> {
       and knows(old self, exchange.offer.teacher, exchange.offer.word)
   }
 
-  claim has_talked(old self, Evening { descriptions: [], exchanges: result }, self)
+  claim has_talked(old self, lessons(result), self)
 
   var offers = List<Offer>()
   for (a, b) in gates {
@@ -298,18 +335,12 @@ fn Valley.meet_at_gates(edit self) -> List<Exchange> {
         and knows(old self, exchange.offer.teacher, exchange.offer.word)
     }
 
-    invariant has_talked(old self, Evening { descriptions: [], exchanges }, self)
+    invariant has_talked(old self, lessons(exchanges), self)
     invariant every waiting in offers { can_offer(self, waiting) }
 
     spec before = self
     exchange = Exchange { offer, response: @hear(offer) }
-    proof talks_add_up(
-      old self,
-      Evening { descriptions: [], exchanges },
-      before,
-      Evening { descriptions: [], exchanges: [exchange] },
-      self,
-    )
+    proof talks_add_up(old self, lessons(exchanges), before, lessons([exchange]), self)
     exchanges.push(exchange)
   }
 
@@ -320,7 +351,7 @@ fn Valley.hear(edit self, offer: Offer) -> Response {
   proved require can_offer(self, offer)
   spec exchange = Exchange { offer, response: result }
   claim is_fair_exchange(exchange, self)
-  claim has_talked(old self, Evening { descriptions: [], exchanges: [exchange] }, self)
+  claim has_talked(old self, lessons([exchange]), self)
 
   response = gate.receive(edit @shepherds[Int(offer.pupil)], offer, @day)
   if response == :quarreled {
