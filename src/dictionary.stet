@@ -22,6 +22,11 @@ pub fn compile(shepherds: [Shepherd]) -> List<Entry> {
     }
   }
 
+  claim every entry in result { entry == look_up(shepherds, entry.word) }
+
+  // No word has two entries.
+  claim every at in 1..result.size { result[at - 1].word < result[at].word }
+
   words_in_use(shepherds).map(word => look_up(shepherds, word))
 }
 
@@ -34,6 +39,8 @@ fn words_in_use(shepherds: [Shepherd]) -> List<Word> {
     every word, _ in shepherd.senses { result.has(word) }
   }
 
+  claim every at in 1..result.size { result[at - 1] < result[at] }
+
   var words = Set<Word>()
   for shepherd in shepherds { words.extend(shepherd.senses.keys()) }
   words.keys().sorted()
@@ -42,6 +49,11 @@ fn words_in_use(shepherds: [Shepherd]) -> List<Word> {
 // The entry lists nobody if the word isn't in use.
 pub fn look_up(shepherds: [Shepherd], word: Word) -> Entry {
   claim result.word == word and lists_exactly_its_users(result, shepherds)
+  claim every usage in result.usages {
+    any user in shepherds {
+      user.name == usage.shepherd and user.senses.get(word)?.heart() == usage.heart
+    }
+  }
 
   users = shepherds.filter(shepherd => shepherd.knows(word))
   Entry {
@@ -59,7 +71,25 @@ pub spec fn lists_exactly_its_users(entry: Entry, shepherds: [Shepherd]) -> Bool
 pub data Dialect { hill: Hill, users: List<ShepherdName>, heart: Color }
 
 pub fn Entry.dialects(self) -> List<Dialect> {
+  claim every dialect in result { is_dialect_of(dialect, self) }
+  claim every usage in @usages {
+    any dialect in result { dialect.hill == usage.shepherd.hill }
+  }
+
+  // No hill has two.
+  claim every at in 1..result.size { Int(result[at - 1].hill) < Int(result[at].hill) }
+
   Hill.all.filter_map(hill => dialect_of(hill, @usages.filter(it => it.shepherd.hill == hill)))
+}
+
+// It lists just the entry's users on its hill, and averages what they picture.
+pub spec fn is_dialect_of(dialect: Dialect, entry: Entry) -> Bool {
+  local = entry.usages.filter(usage => usage.shepherd.hill == dialect.hill)
+  local.size > 0
+    and dialect.users == local.map(usage => usage.shepherd)
+    and dialect.heart.red == local.sum(usage => usage.heart.red) / local.size
+    and dialect.heart.yellow == local.sum(usage => usage.heart.yellow) / local.size
+    and dialect.heart.blue == local.sum(usage => usage.heart.blue) / local.size
 }
 
 fn dialect_of(hill: Hill, usages: [Usage]) -> Dialect? {
@@ -76,6 +106,13 @@ fn dialect_of(hill: Hill, usages: [Usage]) -> Dialect? {
 const tolerance = 20
 
 pub fn Entry.disagreements(self) -> List<(Dialect, Dialect)> {
+  claim every one: Dialect {
+    every other: Dialect {
+      result.has((one, other))
+        == (@dialects().has(one) and @dialects().has(other) and is_dispute(one, other))
+    }
+  }
+
   dialects = @dialects()
   var pairs = List<(Dialect, Dialect)>()
   for at, one in dialects {
@@ -85,4 +122,9 @@ pub fn Entry.disagreements(self) -> List<(Dialect, Dialect)> {
   }
 
   pairs
+}
+
+// Each dispute is given once, with the hills in their order.
+spec fn is_dispute(one: Dialect, other: Dialect) -> Bool {
+  Int(one.hill) < Int(other.hill) and one.heart.distance(other.heart) > 20
 }

@@ -1,5 +1,5 @@
 // Sets the dictionary in type.
-import ./dictionary { Entry }
+import ./dictionary { Entry, lists_exactly_its_users }
 import ./notebook { Incident, Origin }
 import ./page { Page, listed }
 import ./palette
@@ -29,6 +29,7 @@ pub fn show_word(edit page: Page, valley: Valley, word: Word) {
 
 fn show_entry(edit page: Page, valley: Valley, entry: Entry, max_incidents: Size?) {
   proved require valley.notebook.origin(entry.word) is not none
+  proved require lists_exactly_its_users(entry, valley.shepherds)
 
   origin = valley.notebook.origin(entry.word) else panic("each word is noted as it's first used")
   page.say("{starred(entry.word)} ({etymology(origin)})")

@@ -1,5 +1,6 @@
 // The terms in which the valley's claims say who may learn what. None of this is compiled.
 import ./color { Color }
+import ./dictionary { Dialect, Entry, is_dialect_of, lists_exactly_its_users }
 import ./flock { Sheep }
 import ./gate { Offer }
 import ./hills { SheepName, ShepherdName }
@@ -229,4 +230,24 @@ spec fn is_persuasive(exchange: Exchange, who: ShepherdName, word: Word) -> Bool
   exchange.offer.pupil == who
     and exchange.offer.word == word
     and exchange.response is :learned | :persuaded
+}
+
+// The rows that the dictionary prints for a word name a shepherd exactly if they know it, and then
+// only under their own hill.
+pub proof fn rows_list_exactly_the_users(valley: Valley, entry: Entry, who: ShepherdName) {
+  require lists_exactly_its_users(entry, valley.shepherds)
+  claim if entry.dialects() returns rows {
+    knows(valley, who, entry.word) == rows.any(row => row.users.has(who))
+      and every row in rows { not row.users.has(who) or row.hill == who.hill }
+  }
+
+  spec listed = entry.usages.map(usage => usage.shepherd)
+  spec users = valley.shepherds.filter(shepherd => shepherd.senses.has(entry.word))
+  prove knows(valley, who, entry.word) == users.has(valley.shepherds[Int(who)])
+  prove knows(valley, who, entry.word) == listed.has(who)
+  prove every row: Dialect {
+    if is_dialect_of(row, entry) {
+      row.users.has(who) == (listed.has(who) and row.hill == who.hill)
+    }
+  }
 }
