@@ -15,6 +15,7 @@ type Move =
   | name(SheepName, Sample)
   | tell(ShepherdName, SheepName, Sample)
   | ask(ShepherdName, Sample, Verdict)
+  | ask_all(Sample)
   | describe(SheepName)
   | bump(SheepName, SheepName)
   | evening
@@ -24,50 +25,87 @@ type Verdict = silence | yes | no(SheepName?)
 type Audit {
   game: Game,
   day: Int = 1,
-  heard: Set<(ShepherdName, Text)> = Set(),      // Heard or coined.
-  fleeces_seen: Set<(Int, Text, Dyes)> = Set(),  // Day, sheep and fleece.
+  heard: Set<(ShepherdName, Text)> = Set(),  // Heard or coined.
+  sightings: Set<Sighting> = Set(),
 }
+
+// A sheep that a shepherd had in front of them while a word was being said of it.
+data Sighting { who: ShepherdName, word: Text, day: Int, sheep: Text, fleece: Dyes }
 
 type Dyes = List<Int>
 
 fn Audit.new(seed: u64) -> Audit { Audit { game: Game(seed, has_swatches: false) } }
 
 fn Audit.play(edit self, move: Move) {
-  for (sheep, fleece) in @flock() { @fleeces_seen.add((@day, sheep, fleece)) }
   match move {
-    :name(sheep, sample) => @announce("name {sheep.name} {sample.word}", sample.word)
+    :name(sheep, sample) =>
+      @announce("name {sheep.name} {sample.word}", @keepers_of(sheep), sheep, sample.word)
     :tell(who, sheep, sample) =>
-      @announce("tell {who.name} {sheep.name} {sample.word}", sample.word)
+      @announce("tell {who.name} {sheep.name} {sample.word}", [who], sheep, sample.word)
     :ask(who, sample, verdict) => @ask(who, sample.word, verdict)
-    :describe(sheep) => @listen("describe {sheep.name}")
-    :bump(a, b) => @listen("bump {a.name} {b.name}")
+    :ask_all(sample) => @ask_all(sample.word)
+    :describe(sheep) => @listen("describe {sheep.name}", is_pointing: true)
+    :bump(a, b) => @bump(a, b)
     :evening => {
-      @listen("evening")
+      @listen("evening", is_pointing: true)
       @day += 1
     }
   }
 }
 
-fn Audit.announce(edit self, line: Str, word: Str) {
-  for who in shepherds_in(@game.reply(line).join(" ")) { @heard.add((who, word)) }
+fn Audit.announce(edit self, line: Str, hearers: [ShepherdName], sheep: SheepName, word: Str) {
+  for who in hearers { @show(who, sheep, word) }
+  expect shepherds_in(@game.reply(line).join(" ")) == hearers
+}
+
+fn Audit.show(edit self, who: ShepherdName, sheep: SheepName, word: Str) {
+  @heard.add((who, word))
+  @sightings.add(Sighting { who, word, day: @day, sheep: sheep.title, fleece: @fleece_of(sheep) })
 }
 
 fn Audit.ask(edit self, who: ShepherdName, word: Str, verdict: Verdict) {
   @check_fetch(who, word)
+  brought = @brought_by(who, word)
   @listen("ask {who.name} {word}")
+  if brought is some(sheep) and verdict != :silence { @show(who, sheep, word) }
   match verdict {
     :silence => {}
     :yes => @listen("yes")
     :no(none) => @listen("no")
     :no(some(meant)) => {
-      @heard.add((who, word))
+      @show(who, meant, word)
       @listen("no {meant.name}")
     }
   }
+
+  // A refused sheep comes straight back only if the shepherd allows no sheep at all.
+  if (brought, verdict) is (some(wrong), :no(meant)) and @brought_by(who, word) == wrong {
+    is_twin = meant is some(right) and @fleece_of(right) == @fleece_of(wrong)
+    expect is_twin or not @flock().any(((_, fleece)) => @recall(who, word).allows(fleece))
+  }
+}
+
+// Everyone brings what they would have if they'd been asked alone.
+fn Audit.ask_all(edit self, word: Str) {
+  reply = @peek("ask all for {word}")
+  for who in ShepherdName.all { expect reply.has(@peek("ask {who.name} {word}")[0]) }
+  @listen("ask all for {word}")
+}
+
+fn Audit.bump(edit self, a: SheepName, b: SheepName) {
+  before = @flock()
+  (was_a, was_b) = (@fleece_of(a), @fleece_of(b))
+  @listen("bump {a.name} {b.name}")
+  (now_a, now_b) = (@fleece_of(a), @fleece_of(b))
+  for dye in 0..3 { expect now_a[dye] + now_b[dye] == was_a[dye] + was_b[dye] }
+  expect gap(was_a, was_b) <= 27 or gap(now_a, now_b) < gap(was_a, was_b)
+  expect @flock().all(it => it.0 == a.title or it.0 == b.title or before.has(it))
 }
 
 // Checks that each color word in a reply's speech is one that its speaker has heard or is coining.
-fn Audit.listen(edit self, line: Str) {
+// If the shepherds are pointing at sheep, it also notes who sees which.
+fn Audit.listen(edit self, line: Str, is_pointing: Bool = false) {
+  flock = if is_pointing { @flock() } else { [] }
   parts = @game.reply(line).join(" ").split('"').map(part => part.words().list().join(" "))
   var speaker: ShepherdName? = none, speeches_at_gates: Int? = none
   for at in 1..parts.size by 2 {
@@ -76,10 +114,16 @@ fn Audit.listen(edit self, line: Str) {
     who = speaker else panic("nobody is speaking")
     if narration.contains("coins a word") { @heard.add((who, words[words.size - 1])) }
 
+    @witness(who, parts[at], flock)
+
     // At the gates, teachers and pupils speak in turn.
     if narration.contains("They meet at the gates") { speeches_at_gates = 0 }
     if speeches_at_gates is some(count) {
-      if count % 2 == 1 { @heard.add((who, starred_in(parts[at - 2])[0])) }
+      if count % 2 == 1 {
+        @heard.add((who, starred_in(parts[at - 2])[0]))
+        @witness(who, parts[at - 2], flock)
+      }
+
       speeches_at_gates = count + 1
     }
 
@@ -87,40 +131,73 @@ fn Audit.listen(edit self, line: Str) {
   }
 }
 
-// Works out from a shepherd's recollections which sheep they should bring, and checks that they do.
-fn Audit.check_fetch(self, who: ShepherdName, word: Str) {
-  answer = @peek("ask {who.name} {word}")[0]
-  var right = List<Dyes>(), wrong = List<Dyes>(), is_wrong = false
+fn Audit.witness(edit self, who: ShepherdName, speech: Str, flock: [(Text, Dyes)]) {
+  for (sheep, fleece) in flock.filter(it => speech.contains(it.0)) {
+    for word in starred_in(speech) {
+      @sightings.add(Sighting { who, word, day: @day, sheep, fleece })
+    }
+  }
+}
+
+// What a shepherd says is behind a word. An example is repeated for each time that it counts.
+data Recollection { right: List<Dyes> = [], wrong: List<Dyes> = [] }
+
+fn Recollection.heart(self) -> Dyes { average(@right) }
+
+fn Recollection.allows(self, fleece: Dyes) -> Bool {
+  not @wrong.has(fleece)
+    and @wrong.all(no => @right.any(yes => gap(fleece, yes) <= gap(fleece, no)))
+}
+
+// Checks that the shepherd really saw each sheep that they recall, for that word and on that day.
+fn Audit.recall(self, who: ShepherdName, word: Str) -> Recollection {
+  var recalled = Recollection {}, is_wrong = false
   for line in @peek("recall {who.name} {word}") {
     if line.contains("these were not") { is_wrong = true }
     ["day", day, sheep, _, dyes, ..] = line.words().list() else continue
-    fleece = dyes.split('/').map(amount => number(amount))
-    expect @fleeces_seen.has((number(day), sheep, fleece))
+    fleece = parse_dyes(dyes)
+    expect @sightings.has(Sighting { who, word, day: number(day), sheep, fleece })
     weight = if line.contains("You told me") { 3 } else if line.contains("gate") { 2 } else { 1 }
-    if is_wrong { wrong.push(fleece) } else { right.grow_by(weight, fleece) }
+    if is_wrong { recalled.wrong.push(fleece) } else { recalled.right.grow_by(weight, fleece) }
   }
 
-  expect answer.contains("looks puzzled") == right.is_empty()
-  if right.is_empty() { return }
+  recalled
+}
 
-  heart = List.filled_by(3, dye => right.sum(fleece => fleece[dye]) / right.size)
-  allowed = @flock().filter(((_, fleece)) => {
-    not wrong.has(fleece) and wrong.all(no => right.any(yes => gap(fleece, yes) <= gap(fleece, no)))
-  })
+// Works out from a shepherd's recollections which sheep they should bring, and checks that they do.
+fn Audit.check_fetch(self, who: ShepherdName, word: Str) {
+  answer = @peek("ask {who.name} {word}")[0]
+  recalled = @recall(who, word)
+  expect answer.contains("looks puzzled") == recalled.right.is_empty()
+  if recalled.right.is_empty() { return }
 
+  heart = recalled.heart()
+  allowed = @flock().filter(((_, fleece)) => recalled.allows(fleece))
   pool = if allowed.is_empty() { @flock() } else { allowed }
   best = pool.filter(one => pool.all(other => gap(one.1, heart) <= gap(other.1, heart)))
-  expect best.any(((sheep, _)) => answer.starts_with("{who.title} brings {sheep} "))
+  first = best.map(it => it.0).sorted()[0]
+  expect answer.starts_with("{who.title} brings {first} ")
+}
+
+// Checks that a dictionary row is its users' own hill's, and gives what they picture.
+fn Audit.check_row(self, word: Str, row: Str) {
+  meaning = row.cut_text("used by").0
+  users = shepherds_in(row)
+  expect users.all(who => meaning.trim().starts_with(who.hill.title))
+  expect parse_dyes(meaning.words().last() else "")
+    == average(users.map(who => @recall(who, word).heart()))
 }
 
 // Compares the dictionary with the words that each shepherd owns to, and can fetch by.
 fn Audit.check_dictionary(edit self) {
-  for (sheep, fleece) in @flock() { @fleeces_seen.add((@day, sheep, fleece)) }
   var listed = List<(ShepherdName, Text)>(), headwords = List<Text>()
   for line in @peek("dictionary") {
     if line.starts_with("*") { headwords.push(starred_in(line)[0]) }
     users = line.cut_text("used by").1 else continue
-    for who in shepherds_in(users) { listed.push((who, headwords[headwords.size - 1])) }
+    word = headwords[headwords.size - 1]
+    for who in shepherds_in(users) { listed.push((who, word)) }
+    @check_row(word, line)
+    expect @peek("dictionary {word}").has(line)
   }
 
   var owned = List<(ShepherdName, Text)>()
@@ -151,6 +228,32 @@ fn Audit.flock(self) -> List<(Text, Dyes)> {
   }
 
   flock
+}
+
+fn Audit.fleece_of(self, sheep: SheepName) -> Dyes {
+  @flock().first_where(it => it.0 == sheep.title)?.1 else panic("a sheep is missing")
+}
+
+// The shepherds in the heading that the sheep is listed under.
+fn Audit.keepers_of(self, sheep: SheepName) -> List<ShepherdName> {
+  lines = @peek("flock")
+  at = lines.find_where(line => line.words().first() == sheep.title)
+    else panic("a sheep is missing")
+  shepherds_in(
+    lines[..at].last_where(line => line.contains("kept by")) else panic("it has no hill")
+  )
+}
+
+fn Audit.brought_by(self, who: ShepherdName, word: Str) -> SheepName? {
+  answer = @peek("ask {who.name} {word}")[0]
+  [_, "brings", sheep, ..] = answer.words().list() else return none
+  SheepName.from_name(sheep.lower_ascii())
+}
+
+fn parse_dyes(text: Str) -> Dyes { text.split('/').map(amount => number(amount)) }
+
+fn average(fleeces: [Dyes]) -> Dyes {
+  List.filled_by(3, dye => fleeces.sum(fleece => fleece[dye]) / fleeces.size)
 }
 
 fn number(text: Str) -> Int { text.to_int() else panic("not a number") }
@@ -193,4 +296,11 @@ test "the rules hold through a long season, in which a dialect grows" {
   dictionary = audit.peek("dictionary")
   expect dictionary.count(line => line.starts_with("*")) >= 10
   expect dictionary.any(line => line.contains("Disputed"))
+}
+
+test "the rules hold for a player who refuses more sheep than a shepherd can remember" {
+  var audit = Audit(seed: 1)
+  audit.play(:name(each(SheepName.gussie, :juno), :ember))
+  for _ in 0..14 { audit.play(:ask(:ada, :ember, :no(none))) }
+  audit.check_dictionary()
 }
