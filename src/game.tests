@@ -101,6 +101,49 @@ test "the morning's errand is scored, unless the player points" {
     == "That was pointing, so today's errand is off."
 }
 
+test "asking everyone decides the errand, and naming its sheep on its shepherd's hill spoils it" {
+  var game = Game(seed: 1, has_swatches: false)
+  for line in ["name gussie ember", "name kip dusk", "evening"] { _ = game.reply(line) }
+  errand = game.errands.current else panic("there's an errand")
+  expect game.valley.flock.sheep(errand.sheep).hill == errand.shepherd.hill
+
+  var honest = copy game
+  expect honest.reply("ask all for nonesuch").count(line => line.ends_with("0 of 1.")) == 1
+  expect game.reply("name {errand.sheep.name} this").last()
+    == "That was pointing, so today's errand is off."
+}
+
+test "a mistake or a look changes nothing, even while a yes or a no is awaited" {
+  var game = Game(seed: 1, has_swatches: false)
+  for line in ["name gussie ember", "name kip dusk", "evening", "ask ada for ember"] {
+    _ = game.reply(line)
+  }
+
+  var other = copy game
+  _ = other.reply(
+    each(
+      "",
+      "baa",
+      "no dolly",
+      "name hob 42",
+      "bump hob hob",
+      "help",
+      "flock",
+      "recall ada ember",
+      "dictionary",
+    )
+  )
+  for line in ["no hob", "recall ada ember", "evening", "quit"] {
+    expect other.reply(line) == game.reply(line)
+  }
+}
+
+test "help lists every command" {
+  verbs = last_reply(["help"]).lines().filter_map(line => line.words().first())
+  expect verbs.join(" ")
+    == "flock name tell ask yes no describe recall bump evening dictionary help quit"
+}
+
 test "the opening gives the seed, and the player goes home with the dictionary" {
   expect Game(seed: 42, has_swatches: false).opening()[0].ends_with("(seed 42)")
   expect last_reply(["name pip dusk", "quit"])

@@ -26,6 +26,7 @@ test "a pipe gets swatches only if it asks" with scenarios {
   with_program(() => {
     expect not run_command("").stdout.contains("\u{1b}")
     expect run_command("--color always").stdout.contains("██")
+    expect not run_command("--color off").stdout.contains("\u{1b}")
     expect run_command("--color purple").exit_code == 2
   })
 }

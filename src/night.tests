@@ -26,3 +26,15 @@ test "every change of color is reported" (seed: u64) {
 
   expect flock.everyone().all(sheep => sheep.fleece == fleeces[sheep.name])
 }
+
+test "each night has one bump on each hill" (seed: u64) {
+  var flock = Flock(), rng = random.new(seed), hills = List<(Hill, Hill)>()
+  for _ in 0..20 { _ = pass(edit flock, edit rng) }
+  before = copy flock
+  for happening in pass(edit flock, edit rng) {
+    :bumped(a, b) = happening else continue
+    hills.push((before.sheep(a.name).hill, before.sheep(b.name).hill))
+  }
+
+  expect hills == Hill.all.map(hill => (hill, hill))
+}

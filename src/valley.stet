@@ -45,6 +45,9 @@ pub type Valley {
   claim every method except [bump, start_day] { @flock == old @flock }
   claim every method except [start_day] { @day == old @day }
 
+  // A yes or a no is always about the latest fetch, and the fleeces as they were for it.
+  claim every pub method except [ask] { fails or @open_request is none }
+
 pub fn Valley.new(seed: u64) -> Valley {
   claim every shepherd in result.shepherds { shepherd.senses.is_empty() }
 
@@ -282,9 +285,9 @@ pub fn Valley.end_day(edit self) -> Evening {
 
   claim has_talked(old self, result, self)
 
-  @open_request = none
   descriptions = @count_sheep()
   exchanges = @meet_at_gates()
+  @open_request = none
   Evening { descriptions, exchanges }
 }
 
