@@ -18,9 +18,12 @@ pub fn Color.squared_distance(self, other: Color) -> Int {
   red * red + yellow * yellow + blue * blue
 }
 
-// From 0 for the same color to 173 for white and black, rounded down.
-pub fn Color.distance(self, other: Color) -> Int {
-  claim result >= 0 and square(result) <= squared_gap(self, other) < square(result + 1)
+// From 0 for the same color to 173 for white and black.
+pub type Distance = Int where 0 <= it <= 173
+
+// It's rounded down.
+pub fn Color.distance(self, other: Color) -> Distance {
+  claim square(result) <= squared_gap(self, other) < square(result + 1)
 
   @squared_distance(other).isqrt()
 }

@@ -46,6 +46,8 @@ const separators = ascii_set(" \t,")
 
 // Returns none for a blank line.
 pub fn parse(line: [u8]) -> Command? {
+  claim if succeeds and result is some(:bump(a, b)) { a != b }
+
   text = unicode.lower(line.utf8() else fail Mistake { message: "That line isn't UTF-8 text." })
   words = text.split_in(separators).filter(word => not word.is_empty())
   verb = Verb.from_name(try words.first())

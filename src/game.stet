@@ -43,6 +43,8 @@ pub fn Game.reply(edit self, line: [u8]) -> List<Text> {
 }
 
 fn Game.play(edit self, order: Command, edit page: Page) {
+  proved require if order is :bump(a, b) { a != b }
+
   match order {
     :flock => {
       narrator.show_flock(edit page, @valley.flock)

@@ -1,5 +1,5 @@
 // How a shepherd decides what to call a fleece.
-import ./color { Color }
+import ./color { Color, Distance }
 import ./hills { Hill, ShepherdName }
 import ./sense { Sense }
 import ./word { Word, compound, is_compound }
@@ -64,7 +64,7 @@ const unrelated = 62
 const blendable = 85
 
 // A word that isn't ruled out for the color in question.
-data Candidate { word: Word, distance: Int, is_covered: Bool, is_remembered: Bool }
+data Candidate { word: Word, distance: Distance, is_covered: Bool, is_remembered: Bool }
 
 pub fn judge(name: ShepherdName, senses: Map<Word, Sense>, color: Color) -> Remark {
   claim is_sayable(result, senses)
@@ -107,6 +107,10 @@ fn candidates(senses: Map<Word, Sense>, color: Color) -> List<Candidate> {
 
   var found = List<Candidate>()
   for word, sense in senses {
+    invariant every candidate in found {
+      senses.get(candidate.word) is some(meaning) and not meaning.rules_out(color)
+    }
+
     if sense.rules_out(color) { continue }
     found.push(Candidate {
       word,
@@ -116,7 +120,9 @@ fn candidates(senses: Map<Word, Sense>, color: Color) -> List<Candidate> {
     })
   }
 
+  spec unsorted = found
   found.sort_by(it => (not it.is_remembered, it.distance))
+  prove every candidate in found { unsorted.has(candidate) }
   found
 }
 

@@ -24,7 +24,8 @@ pub fn Page.say(edit self, text: Str, indent: Size = 0) {
 fn columns(text: Str) -> Int {
   var total = 0
   for index, part in text.split('\u{1b}').list() {
-    total += unicode.display_width(if index == 0 { part } else { part.cut('m').1 else part })
+    shown = if index == 0 { part } else { part.cut('m').1 else part }
+    total = total.checked_add(unicode.display_width(shown)) else panic("no word is that wide")
   }
 
   total

@@ -84,6 +84,8 @@ pub fn swatch(color: Color) -> Text {
 }
 
 fn channel(color: Color, which: Int) -> Int {
+  require 0 <= which < 3
+
   var total = 0
   for index, corner in corners {
     red = if (index & 4) != 0 { color.red } else { 100 - color.red }
