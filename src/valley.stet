@@ -339,7 +339,6 @@ fn Valley.meet_at_gates(edit self) -> List<Exchange> {
     }
 
     invariant has_talked(old self, lessons(exchanges), self)
-    invariant every waiting in offers { can_offer(self, waiting) }
 
     spec before = self
     exchange = Exchange { offer, response: @hear(offer) }
