@@ -70,6 +70,9 @@ pub fn judge(name: ShepherdName, senses: Map<Word, Sense>, color: Color) -> Rema
   claim is_sayable(result, senses)
   claim if result is :blended(_, nearer, further) { nearer != further }
 
+  // Nobody is lost for words if they have one that applies.
+  claim if any _, sense in senses { sense.covers(color) } { result != :wordless }
+
   // Nobody calls a fleece by a word that they've ruled out for it, which would undo the refusal.
   claim if result is :plain(word) | :stretched(word) { not senses[word].rules_out(color) }
 
@@ -104,6 +107,7 @@ fn candidates(senses: Map<Word, Sense>, color: Color) -> List<Candidate> {
   }
 
   claim every word: Word { result.count(it => it.word == word) <= 1 }
+  claim if any _, sense in senses { sense.covers(color) } { result.any(it => it.is_covered) }
 
   var found = List<Candidate>()
   for word, sense in senses {

@@ -123,6 +123,13 @@ pub fn Sense.rules_out(self, color: Color) -> Bool {
 }
 
 pub fn Sense.covers(self, color: Color) -> Bool {
+  claim if result {
+    not @rules_out(color) and @heart().distance(color) <= @reach()
+  }
+
+  // A word applies to each of its examples, until that shade is refused.
+  claim if any right in @examples { right.fleece == color } { result != is_refused(self, color) }
+
   not @rules_out(color) and @heart().distance(color) <= @reach()
 }
 

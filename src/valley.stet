@@ -8,9 +8,9 @@ import ./judgment { Remark, is_sayable }
 import ./night { Happening }
 import ./notebook { Incident, Muddle, Notebook, Origin }
 import ./rules {
-  can_offer, changes_only, has_coined, has_heard_no, has_refused, sightings_add_up, has_shown,
-  has_talked, is_fair_description, is_fair_exchange, is_ruled_out, knows, learns_only_from_sight,
-  meaning, refused_sheep, talks_add_up, today,
+  can_offer, changes_only, has_coined, has_heard_no, has_refused, has_shown, has_talked,
+  is_fair_description, is_fair_exchange, is_ruled_out, knows, learns_only_from_sight, meaning,
+  refused_sheep, sightings_add_up, talks_add_up, today,
 }
 import ./sense { Example }
 import ./shepherd { Fetched, Shepherd, has_said, is_corrected }
