@@ -72,25 +72,61 @@ fetch the sheep nearest the heart, and one that's ruled out only if all of them 
 
 ## What's proved
 
-- A shepherd fetches by a word exactly when they know it, and no sheep in the flock fits it better,
-  given its heart and what it rules out. Working out those two from the examples is only tested.
-- A shepherd describes a sheep only with words that they know, plus at most one new coinage, which is
-  all that describing adds to their vocabulary. At a gate, a teacher offers only a word that they
-  know, and the pupil gains no word but that one. Turning this into sentences is only tested.
-- Learning or narrowing a word adds just the one sheep to its examples or counterexamples, and leaves
-  the shepherd's other words alone.
-- When you refuse a sheep, that shepherd rules its shade out. While it's ruled out, they don't bring
-  it for that word unless the whole flock is ruled out too.
-- The dictionary has an entry for every word that a shepherd knows and for no other, and each lists
-  exactly the shepherds who know it. Grouping them by hill and printing them is only tested.
+These are proved of the valley that the game plays in, and of the functions below it. The proofs stop
+at the values that it returns: reading a command, passing it to the valley and wording the reply are
+only tested. src/rules.stet defines the terms of the valley's claims. They also rely on a few short
+lookups, such as `Flock.sheep` and `Remark.coinage`, which should be read as part of them.
+
+**Words**
+- Shepherds start with no words, and never forget one. They gain a word just when it's named on their
+  hill, you tell or show it to them, they coin it, or they learn it at a gate. Asking teaches nothing.
+- A description has only words that the speaker knows, plus at most one new coinage.
+- A gate lesson is between neighbors. The teacher knew the word before anyone spoke at the gates, and
+  points at a sheep of their own hill. The pupil's answer is in a word that they know by the end.
+- Two neighbors have a lesson to give if one has a word that the other lacks, and a sheep like it to
+  point at. A simple word that's new is always taken. That every gate is visited is only tested.
+
+**Memory**
+- Each new example or counterexample is a sheep with that day's date and fleece. It goes only to the
+  shepherd who was shown it or described it, and only for the words that were said of it.
+- Adding one keeps the last six. An example goes sooner only if its shade is refused, and a
+  counterexample only if that shade is shown or refused again.
+
+**Fetching**
+- A word's heart, its reach and the shades that it rules out are as this page and NOTES.md define
+  them, and each dye of the heart lies between the least and the most among its examples.
+- A shepherd fetches by a word exactly when they know it. No sheep in the flock fits it better, and a
+  tie goes to the first in the flock's order. A test checks that this is the alphabet's.
+- A yes or a no is taken if a sheep was just brought, and so is `no SHEEP` after a puzzled reply. Any
+  other changes nothing. It's always about the latest fetch, with the fleeces as they were then.
+- After a no, the shepherd doesn't bring that sheep straight back, unless the whole flock is ruled out
+  or the sheep that you meant has the same fleece. A neighbor can't talk them into a shade that they
+  have ruled out, and they don't describe it by that word.
+
+**The dictionary**
+- It has one entry for each word that a shepherd knows, in order, and none for any other.
+- An entry's rows list exactly the shepherds who know the word, each under their own hill, with the
+  average of what they picture. Two hills dispute it exactly when those are more than 20 apart.
+- Every entry has an origin. That it's the right one is only tested.
+
+**The flock**
 - A bump makes and loses no dye, draws the two fleeces together in each dye where they differ by 4 or
-  more, and changes no other sheep.
+  more, and changes no other sheep. Only bumps and nights change the flock.
+- Each hill always has four sheep, and a night's events can't panic. Which ones happen is only tested.
+
+Every index, sum and precondition in src/ is proved safe, except that the counts of days and errands
+are checked for overflow at run time. The `panic` calls are checked at run time too, though those
+about a hill's four sheep and an entry's origin are proved unreachable. The libraries' own run-time
+checks, and running out of memory, aren't covered.
 
 ## What's only tested
 
-src/audit.tests plays generated games and long seasons, and checks from the printed replies alone
-that each color word spoken was heard or coined by its speaker, that each recalled fleece is one that
-the sheep really had that day, that each fetch follows from what the shepherd recalls, and that the
-dictionary matches what the shepherds say they know. Other tests cover when words are stretched,
-coined and accepted, the night's events, disputes, errands and commands. Indexes and arithmetic that
-the compiler doesn't prove are checked at run time.
+src/audit.tests plays generated games and long seasons, and checks from the printed replies alone:
+- that each color word spoken was heard or coined by its speaker
+- that each sheep that a shepherd recalls is one that they saw for that word, as it was that day
+- that each fetch follows from what the shepherd recalls, and a refused sheep doesn't come back
+- that the dictionary's rows match what the shepherds say they know and recall
+- that a bump conserves the dye that `flock` shows.
+
+Other tests cover when words are stretched, coined and accepted, how sure a shepherd sounds, which
+lesson is chosen, the night's events, incidents, errands and commands.
