@@ -111,6 +111,7 @@ fn candidates(senses: Map<Word, Sense>, color: Color) -> List<Candidate> {
 
   var found = List<Candidate>()
   for word, sense in senses {
+    // Each candidate is checked as it's added.
     invariant every candidate in found {
       senses.get(candidate.word) is some(meaning) and not meaning.rules_out(color)
     }
@@ -126,6 +127,8 @@ fn candidates(senses: Map<Word, Sense>, color: Color) -> List<Candidate> {
 
   spec unsorted = found
   found.sort_by(it => (not it.is_remembered, it.distance))
+
+  // Sorting adds none. Without this step, the proof takes ten times as long.
   prove every candidate in found { unsorted.has(candidate) }
   found
 }
