@@ -25,6 +25,11 @@ test "a shepherd recalls each fleece as it was when they saw it" {
     """
 }
 
+test "a shepherd who can't recall a word doesn't ask to be shown a sheep for it" {
+  lines = ["name gussie ember", "ask bram for ember", "recall cora dusk"]
+  expect last_reply(lines) == "Cora thinks back. \"I remember no sheep by that word.\""
+}
+
 test "a wrong sheep is recalled as a counterexample" {
   lines = ["name gussie ember", "ask bram for ember", "no otto", "recall bram ember"]
   expect last_reply(lines) == """
