@@ -17,6 +17,7 @@ type Move =
   | ask(ShepherdName, Sample, Verdict)
   | ask_all(Sample)
   | describe(SheepName)
+  | recall(ShepherdName, Sample)
   | bump(SheepName, SheepName)
   | evening
 
@@ -45,6 +46,7 @@ fn Audit.play(edit self, move: Move) {
     :ask(who, sample, verdict) => @ask(who, sample.word, verdict)
     :ask_all(sample) => @ask_all(sample.word)
     :describe(sheep) => @listen("describe {sheep.name}", is_pointing: true)
+    :recall(who, sample) => @listen("recall {who.name} {sample.word}")
     :bump(a, b) => @bump(a, b)
     :evening => {
       @listen("evening", is_pointing: true)
@@ -106,7 +108,9 @@ fn Audit.bump(edit self, a: SheepName, b: SheepName) {
 // If the shepherds are pointing at sheep, it also notes who sees which.
 fn Audit.listen(edit self, line: Str, is_pointing: Bool = false) {
   flock = if is_pointing { @flock() } else { [] }
-  parts = @game.reply(line).join(" ").split('"').map(part => part.words().list().join(" "))
+  reply = @game.reply(line)
+  @check_puzzlement(reply)
+  parts = reply.join(" ").split('"').map(part => part.words().list().join(" "))
   var speaker: ShepherdName? = none, speeches_at_gates: Int? = none
   for at in 1..parts.size by 2 {
     (narration, words) = (parts[at - 1], starred_in(parts[at]))
@@ -128,6 +132,17 @@ fn Audit.listen(edit self, line: Str, is_pointing: Bool = false) {
     }
 
     for word in words { expect @heard.has((who, word)) }
+  }
+}
+
+// A sheep that's shown to a puzzled shepherd goes to them. If several spoke, it goes to nobody.
+fn Audit.check_puzzlement(self, reply: [Text]) {
+  if not reply.any(line => line.contains("looks puzzled")) { return }
+  answer = @peek("no hob")[0]
+  if shepherds_in(reply.join(" ")) is [who] {
+    expect answer.starts_with("{who.title} studies Hob.")
+  } else {
+    expect answer.starts_with("Nobody is waiting")
   }
 }
 
