@@ -125,6 +125,7 @@ src/audit.tests plays generated games and long seasons, and checks from the prin
 - that each color word spoken was heard or coined by its speaker
 - that each sheep that a shepherd recalls is one that they saw for that word, as it was that day
 - that each fetch follows from what the shepherd recalls, and a refused sheep doesn't come back
+- that a sheep shown to a puzzled shepherd goes to that shepherd
 - that the dictionary's rows match what the shepherds say they know and recall
 - that a bump conserves the dye that `flock` shows.
 

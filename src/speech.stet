@@ -11,6 +11,7 @@ import ./word { Word }
 
 pub fn starred(word: Word) -> Text { "*{word}*" }
 
+// These invite `no SHEEP`, so they suit only a request to fetch.
 table puzzled(name: ShepherdName) -> Str {
   :ada  => "That's no word of mine. Show me one, and I'll know it."
   :bram => "Is that a color, or something that ails them?"
@@ -44,13 +45,9 @@ fn boast(name: ShepherdName, confidence: Confidence, word: Text) -> Text {
 }
 
 pub fn show_fetch(edit page: Page, name: ShepherdName, word: Word, answer: Fetched?) {
-  fetched = answer else return show_puzzled(edit page, name)
+  fetched = answer else return page.say("{name.title} looks puzzled. \"{puzzled(name)}\"")
   brought = "{fetched.sheep.name.title} ({page.shade(fetched.sheep.fleece)})"
   page.say("{name.title} brings {brought}. \"{boast(name, fetched.confidence, starred(word))}\"")
-}
-
-fn show_puzzled(edit page: Page, name: ShepherdName) {
-  page.say("{name.title} looks puzzled. \"{puzzled(name)}\"")
 }
 
 pub fn show_description(edit page: Page, description: Description) {
@@ -168,7 +165,8 @@ pub fn show_naming(edit page: Page, hearers: [ShepherdName], sheep: Sheep, word:
 }
 
 pub fn show_recall(edit page: Page, shepherd: Shepherd, word: Word) {
-  sense = shepherd.senses.get(word) else return show_puzzled(edit page, shepherd.name)
+  sense = shepherd.senses.get(word)
+    else return page.say("{shepherd.name.title} thinks back. \"I remember no sheep by that word.\"")
   page.say(
     "{shepherd.name.title} thinks back. \"These were {starred(word)}, as they looked then.\""
   )
