@@ -42,6 +42,19 @@ test "a wrong sheep is recalled as a counterexample" {
   expect last_reply(["yes"]).starts_with("Nobody is waiting")
 }
 
+test "an example that was refused doesn't count again after six more refusals" {
+  refusal: List<Str> = ["ask ada for ember", "no"]
+  var lines: List<Str> = ["tell ada tuppy ember"]
+  for count in 1..=7 {
+    lines += refusal
+    if count == 3 { lines.push("bump nib mabel") }
+  }
+
+  refused = last_reply(lines + ["recall ada ember"]).cut_text("And these were not.").1 else ""
+  expect refused.contains("Tuppy") and refused.count("You told me") == 6
+  expect not last_reply(lines + ["ask ada for ember"]).contains("as I was taught it")
+}
+
 test "everyone describes a sheep in their own words" {
   expect last_reply([
     "tell cora gussie ember",
