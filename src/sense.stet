@@ -40,6 +40,13 @@ pub type Sense {
 }
   claim 1 <= @examples.size <= memory and @counterexamples.size <= memory
 
+  // A no is never outlived by the yes that it overrode. Only a new example can take it back.
+  claim every method except [admit] {
+    every right in @examples {
+      not is_refused(old self, right.fleece) or is_refused(self, right.fleece)
+    }
+  }
+
 pub fn Sense.new(first: Example) -> Sense {
   claim result.examples == [first] and result.counterexamples.is_empty()
 
@@ -163,6 +170,9 @@ pub fn Sense.admit(edit self, example: Example) {
   claim every kept in @examples { kept == example or (old @examples).has(kept) }
   claim every kept in @counterexamples { (old @counterexamples).has(kept) }
   claim is_admitted(old self, example, self)
+
+  // No example that was refused comes back into force.
+  claim every kept in @examples { kept == example or not is_refused(old self, kept.fleece) }
 
   // None of the last five examples is forgotten, unless its shade was refused.
   claim every earlier in (old @examples).last_items(5) {
