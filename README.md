@@ -70,6 +70,9 @@ the average of the examples, where yours count three times, a neighbor's twice a
 counterexample *rules out* its own shade, and any that's nearer to it than to every example. They
 fetch the sheep nearest the heart, and one that's ruled out only if all of them are.
 
+Refusing an example's shade drops that example. If the word has no other, the shepherd goes on
+picturing it until there is one, and remembers the refusal for as long, as one of their six.
+
 ## What's proved
 
 These are proved of the valley that the game plays in, and of the functions below it. The proofs stop
@@ -90,7 +93,8 @@ lookups, such as `Flock.sheep` and `Remark.coinage`, which should be read as par
 - Each new example or counterexample is a sheep with that day's date and fleece. It goes only to the
   shepherd who was shown it or described it, and only for the words that were said of it.
 - Adding one keeps the last six. An example goes sooner only if its shade is refused, and a
-  counterexample only if that shade is shown or refused again.
+  counterexample only if that shade is shown or refused again, or in place of the refusal of an
+  example that's still remembered. So a refused example never comes back into force by itself.
 
 **Fetching**
 - A word's heart, its reach and the shades that it rules out are as this page and NOTES.md define

@@ -40,6 +40,11 @@ pub type Sense {
 }
   claim 1 <= @examples.size <= memory and @counterexamples.size <= memory
 
+  // A refused example is kept only while there's none of another shade.
+  claim every right in @examples {
+    not is_refused(self, right.fleece) or every other in @examples { other.fleece == right.fleece }
+  }
+
   // A no is never outlived by the yes that it overrode. Only a new example can take it back.
   claim every method except [admit] {
     every right in @examples {
@@ -181,7 +186,7 @@ pub fn Sense.admit(edit self, example: Example) {
 
   // An example that was refused stays only until there's another to take its place.
   standing = @examples.filter(right => @counterexamples.all(wrong => wrong.fleece != right.fleece))
-  @examples = with_newest(standing, example)
+  @examples = standing.last_items(memory - 1) + [example]
   @counterexamples.retain(wrong => wrong.fleece != example.fleece)
 }
 
@@ -195,20 +200,21 @@ pub fn Sense.refuse(edit self, counterexample: Example) {
 
   claim is_narrowed(old self, counterexample, self)
 
-  // None of the last five refusals is forgotten, and nor is any example of another shade.
-  claim every earlier in (old @counterexamples).last_items(5) { is_refused(self, earlier.fleece) }
+  // None of the last four refusals is forgotten, and nor is any example of another shade.
+  claim every earlier in (old @counterexamples).last_items(4) { is_refused(self, earlier.fleece) }
   claim every earlier in old @examples {
     @examples.has(earlier) or earlier.fleece == counterexample.fleece
   }
 
   standing = @examples.filter(right => right.fleece != counterexample.fleece)
-  if not standing.is_empty() { @examples = standing }
-  others = @counterexamples.filter(wrong => wrong.fleece != counterexample.fleece)
-  @counterexamples = with_newest(others, counterexample)
-}
+  var others = @counterexamples.filter(wrong => wrong.fleece != counterexample.fleece)
+  if others.size == memory {
+    // Forgetting the refusal of an example would bring that example back into force.
+    _ = others.remove(if @has_example(others[0].fleece) { 1 } else { 0 })
+  }
 
-fn with_newest(older: [Example], newest: Example) -> List<Example> {
-  older.last_items(memory - 1) + [newest]
+  if not standing.is_empty() { @examples = standing }
+  @counterexamples = others + [counterexample]
 }
 
 // `after` has the last six examples, counting the new one and not those that were refused. Only
@@ -219,12 +225,14 @@ pub spec fn is_admitted(before: Sense, example: Example, after: Sense) -> Bool {
     and after.counterexamples == other_shades(before.counterexamples, example.fleece)
 }
 
-// `after` has the last six counterexamples, one for each shade. It drops the examples of the
-// refused shade, unless there are no others.
+// `after` has the last six counterexamples, one for each shade, except that the refusal of an
+// example keeps its place. It drops the examples of the refused shade, unless there are no others.
 pub spec fn is_narrowed(before: Sense, refused: Example, after: Sense) -> Bool {
   standing = other_shades(before.examples, refused.fleece)
   earlier = other_shades(before.counterexamples, refused.fleece)
-  after.counterexamples == last_six(earlier + [refused])
+  is_held = earlier.size == 6 and before.examples.any(it => it.fleece == earlier[0].fleece)
+  remembered = if is_held { earlier[..1] + earlier[2..] } else { earlier }
+  after.counterexamples == last_six(remembered + [refused])
     and after.examples == if standing.is_empty() { before.examples } else { standing }
 }
 
