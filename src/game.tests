@@ -14,6 +14,12 @@ test "a shepherd fetches by a word that they know, and doesn't repeat one that t
     == "Dunn thinks. \"I've no words for color yet.\""
 }
 
+test "a word may be typed with a curly apostrophe, or a Turkish capital" {
+  (typed, plain) = each(("d’or", "d'or"), ("İnci", "inci"))
+  expect last_reply(["name hob {typed}", "ask ada for {plain}"])
+    == "Ada brings Hob (orange). \"There. That's *{plain}* as I was taught it.\""
+}
+
 test "a shepherd recalls each fleece as it was when they saw it" {
   expect last_reply([
     "name gussie ember", "bump gussie pip", "tell ada hob ember", "recall ada ember",
