@@ -15,3 +15,24 @@ expect parse([0xff]) fails Mistake { message: "That line isn't UTF-8 text." }
 test "any line is a command, a blank or a mistake" (line: List<u8>) {
   _ = parse(line) catch mistake { expect not mistake.message.is_empty() }
 }
+
+test "every letter that has a capital makes the same word in either case" {
+  for code in 0..=0x10ffff {
+    letter = Char.of(u32(code)) else continue
+    small = unicode.lower_char(letter)
+    if small == letter or not unicode.is_letter(letter) { continue }
+    expect parse("name hob {letter}a") == parse("name hob {small}a")
+  }
+}
+
+test "a hyphen or an apostrophe joins a word alike in each of its forms" {
+  (form, plain) = each(("\u{2010}", "-"), ("\u{2011}", "-"), ("\u{2019}", "'"))
+  for shape in ["a_b", "a_b_c", "a-b_c'd"] {
+    expect parse("name hob {shape.replace("_", form)}")
+      == parse("name hob {shape.replace("_", plain)}")
+  }
+
+  for shape in ["_a", "a_", "a__b", "a-_b"] {
+    expect parse("name hob {shape.replace("_", form)}") fails Mistake { .. }
+  }
+}
