@@ -15,7 +15,7 @@ SPEC.md is a short brief. These are the readings that were chosen.
 6. Sheep that bump come away with a mix of their two colors, and no dye is made or lost.
 
 ## Other rules
-- Commands and names ignore case. A word is letters in any script, which single hyphens or apostrophes may join.
+- Commands and names ignore case. A word is letters in any script, which single hyphens or apostrophes may join. Typographic ones, as in d’or, count as the plain ones.
 - A mistaken line gets a hint and changes nothing. A blank line gets no reply, and the end of the input counts as `quit`.
 - Shepherds start with no color words, and never forget a word.
 - A word applies as far from its heart as its furthest example, and at least 20. Distance is a straight line through the three dyes. It is rounded down before it meets a limit such as this one, but not when sheep are compared. Averages are rounded down.

@@ -48,7 +48,7 @@ const separators = ascii_set(" \t,")
 pub fn parse(line: [u8]) -> Command? {
   claim if succeeds and result is some(:bump(a, b)) { a != b }
 
-  text = unicode.lower(line.utf8() else fail Mistake { message: "That line isn't UTF-8 text." })
+  text = plain_spelling(line.utf8() else fail Mistake { message: "That line isn't UTF-8 text." })
   words = text.split_in(separators).filter(word => not word.is_empty())
   verb = Verb.from_name(try words.first())
     else fail Mistake { message: "That isn't a command. Type help to see them." }
@@ -74,6 +74,16 @@ pub fn parse(line: [u8]) -> Command? {
     (:quit, []) => :quit
     else => fail misuse(verb)
   }
+}
+
+// Lower case, with ASCII's hyphen and apostrophe for the typographer's. Lowering a Turkish İ leaves
+// a second dot on the i.
+fn plain_spelling(typed: Str) -> Text {
+  unicode.lower(typed)
+    .replace("i\u{307}", "i")
+    .replace("\u{2010}", "-")
+    .replace("\u{2011}", "-")
+    .replace("\u{2019}", "'")
 }
 
 fn misuse(verb: Verb) -> Mistake { Mistake { message: "Say it like this: {verb.usage}" } }
