@@ -173,3 +173,33 @@ test "the opening gives the seed, and the player goes home with the dictionary" 
   expect last_reply(["name pip dusk", "quit"])
     == last_reply(["name pip dusk", "dictionary"]) + "\n\nYou latch the gate and go home."
 }
+
+test "an errand is done when its shepherd brings its sheep" {
+  var game = Game(seed: 1, has_swatches: false)
+  for line in ["name gussie ember", "name kip dusk", "evening"] { _ = game.reply(line) }
+  errand = game.errands.current else panic("there's an errand")
+  shepherd = game.valley.shepherd(errand.shepherd)
+  words = shepherd.senses.keys()
+  word = words.first_where(it => shepherd.fetch(it, game.valley.flock)?.sheep.name == errand.sheep)
+    else panic("an errand can always be done")
+  expect game.reply("ask {errand.shepherd.name} for {word}").last()
+    == "The weaver is delighted. Errands done: 1 of 1."
+}
+
+test "a bump's story says which way each fleece turned" {
+  expect last_reply(["bump gussie kip"])
+    == "Gussie bumps Kip and turns a shade less red; Kip turns lilac."
+}
+
+test "the morning tells of just the sheep that changed hills, and where they went" (seed: u64) {
+  var game = Game(seed, has_swatches: false)
+  for _ in 0..10 {
+    before = copy game.valley.flock
+    story = game.reply("evening").first_where(line => line.contains(" strays to ")) else ""
+    moved = game.valley.flock.everyone().filter(it => it.hill != before.sheep(it.name).hill)
+    expect moved.size == if story.is_empty() { 0 } else { 2 }
+    for sheep in moved {
+      expect story.replace(" strays", "").contains("{sheep.name.title} to {sheep.hill.title}")
+    }
+  }
+}

@@ -92,3 +92,41 @@ test "a word passes one gate in an evening" (seed: u64) {
   expect ShepherdName.all.filter(name => valley.shepherd(name).knows("ember"))
     == [:ada, :bram, :cora]
 }
+
+test "every gate is visited, whichever side has the news" (seed: u64) {
+  teacher = each(ShepherdName.all)
+  var valley = Valley(seed)
+  valley.tell(teacher, valley.flock.grazing_on(teacher.hill)[0].name, "ember")
+  _ = valley.end_day()
+  for name in ShepherdName.all {
+    expect valley.shepherd(name).knows("ember") == ((Int(name) - Int(teacher)).abs() <= 1)
+  }
+}
+
+test "a word's origin has the day on which it was first used" {
+  var valley = Valley(seed: 1)
+  _ = valley.start_day()
+  _ = valley.name(:gussie, "ember")
+  expect valley.notebook.origin("ember") == Origin { day: 2, sheep: :gussie, coiner: none }
+
+  _ = valley.start_day()
+  sheep = SheepName.all.first_where(
+    name => judgment.judge(:ada, valley.shepherd(:ada).senses, valley.flock.sheep(name).fleece)
+        .coinage()
+      is not none
+  ) else panic("some shade is doubtful")
+  coinage = valley.describe(:ada, sheep).remark.coinage() else panic("she coins a word")
+  expect valley.notebook.origin(coinage) == Origin { day: 3, sheep, coiner: :ada }
+}
+
+test "a quarrel at a gate is noted, and a lesson that's taken isn't" {
+  var valley = Valley(seed: 1)
+  valley.tell(:bram, :gussie, "ember")
+  valley.tell(:cora, :mabel, "ember")
+  offer = Offer { teacher: :cora, pupil: :bram, word: "ember", sheep: valley.flock.sheep(:mabel) }
+  expect valley.hear(offer) == :quarreled
+  expect valley.hear(Offer { ..offer, pupil: :dunn }) == :learned
+  expect valley.hear(Offer { ..offer, pupil: :dunn }) == :persuaded
+  expect valley.notebook.incidents_of("ember")
+    == [Incident { day: 1, shepherd: :bram, muddle: :quarreled(:cora, :mabel) }]
+}
