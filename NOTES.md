@@ -5,6 +5,12 @@ SPEC.md is a short brief. These are the readings that were chosen.
 - **What is "a word"?** A color word. The rest of a shepherd's speech is plain English that names no color. The narrator does name colors, for the player's eyes only.
 - **When does a shepherd "use" a word?** From the moment that they are shown a sheep for it, or coin it. Being asked for a strange word teaches them nothing, and they don't repeat it.
 - **Is a sheep "closest" if the shepherd has learned that its shade is wrong?** No. It comes after every sheep that isn't ruled out.
+- **What if every sheep is ruled out?** The nearest is brought, even if it was just refused. After `name hob ember`, three bare noes do it, and Ada then brings Hob however often he's refused. She could instead prefer a sheep that hasn't itself been refused, or bring none.
+- **Can two shepherds of one hill disagree?** Not in the dictionary. If Ada's ember is red and Bram's is blue, their row says lilac, which neither pictures, and notes no dispute. It could instead give each a row.
+- **Are hills 20.8 apart in dispute?** No, since distances are rounded down. Exact distances would make it one.
+- **May a teacher point at a sheep that they wouldn't call by the word?** Yes, up to 50 from its heart, which is how words drift. So now and then a shepherd has no word for a sheep, and names it at the gate that same evening. They could instead be held to their own limit.
+- **Does asking for a word coin it?** No, so an entry can say that it puzzled someone before the day it was coined. The origin could instead be the first asking.
+- **Which spellings are one word?** Those that are alike in lower case. So WEISS isn't weiß, IŞIK isn't ışık, and an invisible mark makes a second word that looks like the first. A word that needs a Persian non-joiner or a Tibetan syllable dot is refused, and écru is listed after zinc. Doing better would take each language's own rules.
 
 ## Rules that must always hold
 1. A shepherd never uses a word that they haven't heard or coined.
@@ -20,15 +26,15 @@ SPEC.md is a short brief. These are the readings that were chosen.
 - Shepherds start with no color words, and never forget a word.
 - A word applies as far from its heart as its furthest example, and at least 20. Distance is a straight line through the three dyes. It is rounded down before it meets a limit such as this one, but not when sheep are compared. Averages are rounded down.
 - If two sheep fit a word equally, the first in the alphabet is fetched.
-- A yes or a no has to come before the next `name`, `tell`, `describe`, `bump`, `evening` or `ask all`.
+- A yes or a no has to come before the next `name`, `tell`, `describe`, `bump`, `evening` or `ask all`. A `recall` leaves it waiting, even for a word that the shepherd doesn't know.
 - If the sheep that was meant has exactly the fleece of the one that was brought, neither is refused.
 - The latest yes or no about a shade overrides any earlier one.
-- Each shepherd has their own limit on how far they stretch a word. Past it they coin a compound with a prefix from their hill, such as frost-ember, or have no word.
+- Each shepherd has their own limit on how far they stretch a word. Past it they describe a sheep by a compound with a prefix from their hill, such as frost-ember, or have no word.
 - A shade about as near to two words gets both, such as dusk-ember. A coinage's sheep becomes a counterexample of the words that it was made from.
 - A word with a hyphen, even the player's, is never made into a longer compound.
 - Neighbors are Ada and Bram, Bram and Cora, and so on to Finn. Each gate has at most one lesson in an evening, and the teacher points at a sheep of their own hill, so a word doesn't travel while that hill has nothing like it.
 - A pupil refuses an example that they have ruled out, or a far-fetched one from another hill. They take another hill's compound only if they have no word for the sheep.
 - Each night has one bump on each hill. There may also be stains, and two sheep may swap hills.
-- Two hills dispute a word if their meanings are more than 20 apart.
+- Two hills dispute a word if their meanings are 21 or more apart.
 - An entry's dated incidents are history, so they can name shepherds who don't use the word. The whole dictionary shows the last two for each word, and a repeated incident only once.
 - An errand is set only for a shepherd with two or more words, one of which fetches the sheep that morning. The first request to them decides it, even by `ask all`. Naming or describing the sheep in their sight calls it off.

@@ -101,16 +101,19 @@ lookups, such as `Flock.sheep` and `Remark.coinage`, which should be read as par
   them, and each dye of the heart lies between the least and the most among its examples.
 - A shepherd fetches by a word exactly when they know it. No sheep in the flock fits it better, and a
   tie goes to the first in the flock's order. A test checks that this is the alphabet's.
-- A yes or a no is taken if a sheep was just brought, and so is `no SHEEP` after a puzzled reply. Any
-  other changes nothing. It's always about the latest fetch, with the fleeces as they were then.
+- After you ask one shepherd for a sheep, a yes or a no is taken if they brought one, and `no SHEEP`
+  even if they were puzzled. Any other changes nothing, as after `ask all`. It's always about the
+  latest fetch, with the fleeces as they were then.
 - After a no, the shepherd doesn't bring that sheep straight back, unless the whole flock is ruled out
-  or the sheep that you meant has the same fleece. A neighbor can't talk them into a shade that they
-  have ruled out, and they don't describe it by that word.
+  or the sheep that you meant has the same fleece. Three bare noes can rule out the whole flock, and
+  then `no SHEEP` is the way on. A neighbor can't talk them into a shade that they have ruled out,
+  and they don't describe it by that word.
 
 **The dictionary**
-- It has one entry for each word that a shepherd knows, in order, and none for any other.
+- It has one entry for each word that a shepherd knows, and none for any other. They're in Unicode's
+  order, so écru comes after zinc.
 - An entry's rows list exactly the shepherds who know the word, each under their own hill, with the
-  average of what they picture. Two hills dispute it exactly when those are more than 20 apart.
+  average of what they picture. Two hills dispute it exactly when those are 21 or more apart.
 - Every entry has an origin. That it's the right one is only tested.
 
 **The flock**
