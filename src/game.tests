@@ -61,6 +61,39 @@ test "an example that was refused doesn't count again after six more refusals" {
   expect not last_reply(lines + ["ask ada for ember"]).contains("as I was taught it")
 }
 
+test "a refused sheep is passed over, even when every sheep is ruled out" {
+  lines = ["name Pip dusk", "evening", "ask Edda for dusk", "no"]
+  expect last_reply(lines[..3])
+    == "Edda brings Pip (blue). \"It's what goes for *dusk* these days.\""
+
+  second = "Edda brings Quill (indigo). \"You don't get a proper *dusk* any more.\""
+  expect last_reply(lines + ["ask Edda for dusk"]) == second
+  expect last_reply(lines + ["ask all for dusk"]).lines().has(second)
+}
+
+test "a refused sheep comes back only once its refusal is forgotten" {
+  var lines: List<Str> = ["name Hob ember", "ask Ada for ember"]
+  for sheep in ["Otto", "Lark", "Tuppy", "Gussie", "Rolo", "Juno", "Otto", "Lark"] {
+    lines += ["no", "ask Ada for ember"]
+    reply = last_reply(lines)
+    expect reply.starts_with("Ada brings {sheep} ") and reply.contains("Strictly, none of them")
+  }
+}
+
+// Ada has ruled out the whole flock, and has just brought Tuppy.
+const three_noes: List<Str> = [
+  "name Hob ember", "ask Ada for ember", "no", "ask Ada for ember", "no", "ask Ada for ember", "no",
+  "ask Ada for ember",
+]
+
+test "a yes to a sheep that was ruled out makes it an example" {
+  expect last_reply(three_noes + ["yes"]) == "Ada nods. \"Tuppy is *ember*. I'll remember.\""
+  expect last_reply(three_noes + ["yes", "ask Ada for ember"])
+    == "Ada brings Tuppy (sage). \"There. That's *ember* as I was taught it.\""
+  expect last_reply(three_noes + ["yes", "ask Bram for ember"])
+    == "Bram brings Hob (orange). \"As *ember* as the day is long.\""
+}
+
 test "everyone describes a sheep in their own words" {
   expect last_reply([
     "tell cora gussie ember",
