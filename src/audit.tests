@@ -80,10 +80,10 @@ fn Audit.ask(edit self, who: ShepherdName, word: Str, verdict: Verdict) {
     }
   }
 
-  // A refused sheep comes straight back only if the shepherd allows no sheep at all.
+  // A refused sheep comes straight back only if the shepherd recalls every fleece as wrong.
   if (brought, verdict) is (some(wrong), :no(meant)) and @brought_by(who, word) == wrong {
     is_twin = meant is some(right) and @fleece_of(right) == @fleece_of(wrong)
-    expect is_twin or not @flock().any(((_, fleece)) => @recall(who, word).allows(fleece))
+    expect is_twin or @flock().all(((_, fleece)) => @recall(who, word).wrong.has(fleece))
   }
 }
 

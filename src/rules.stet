@@ -94,10 +94,6 @@ pub spec fn has_refused(valley: Valley, who: ShepherdName, word: Word, shade: Co
   any wrong in counterexamples(meaning(valley, who, word)) { wrong.fleece == shade }
 }
 
-pub spec fn is_ruled_out(valley: Valley, who: ShepherdName, word: Word, sheep: SheepName) -> Bool {
-  meaning(valley, who, word) is some(sense) and sense.rules_out(valley.flock.sheep(sheep).fleece)
-}
-
 // The shepherd who was asked has narrowed the word by any sheep that was refused, and then tied it
 // to any that was meant. No other shepherd or word has changed.
 pub spec fn has_heard_no(

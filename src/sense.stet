@@ -236,7 +236,7 @@ pub spec fn is_narrowed(before: Sense, refused: Example, after: Sense) -> Bool {
     and after.examples == if standing.is_empty() { before.examples } else { standing }
 }
 
-spec fn is_refused(sense: Sense, shade: Color) -> Bool {
+pub spec fn is_refused(sense: Sense, shade: Color) -> Bool {
   sense.counterexamples.any(it => it.fleece == shade)
 }
 

@@ -2,7 +2,9 @@
 import ./flock { Flock, Sheep }
 import ./hills { SheepName, ShepherdName }
 import ./judgment { Remark, calls_it, is_parent, is_sayable, judge }
-import ./sense { Example, Sense, fits_at_least_as_well, is_admitted, is_narrowed, sighting }
+import ./sense {
+  Example, Sense, fits_at_least_as_well, is_admitted, is_narrowed, is_refused, sighting,
+}
 import ./word { Word }
 
 pub type Shepherd { pub readonly name: ShepherdName, pub readonly senses: Map<Word, Sense> }
@@ -83,6 +85,12 @@ pub fn Shepherd.fetch(self, word: Word, flock: Flock) -> Fetched? {
     }
   }
 
+  // A fleece that they remember as wrong is brought only if they remember every fleece as wrong.
+  claim if result is some(fetched) and @senses.get(word) is some(sense) {
+    not is_refused(sense, fetched.sheep.fleece)
+      or every other: SheepName { is_refused(sense, flock.sheep(other).fleece) }
+  }
+
   sense = try @senses.get(word)
   sheep = sense.closest(flock.everyone())
   Fetched { sheep, confidence: confidence(sense, sheep) }
@@ -134,7 +142,7 @@ pub spec fn has_said(before: Shepherd, remark: Remark, seen: Example, after: She
   }
 }
 
-// A refused sheep isn't brought straight back, unless the whole flock is ruled out.
+// A sheep that's ruled out isn't brought, unless the whole flock is.
 pub proof fn refusal_sticks(shepherd: Shepherd, word: Word, flock: Flock, refused: SheepName) {
   require shepherd.senses.get(word) is some(sense) and sense.rules_out(flock.sheep(refused).fleece)
   claim if shepherd.fetch(word, flock) is some(fetched) and fetched.sheep.name == refused {

@@ -9,8 +9,8 @@ import ./night { Happening }
 import ./notebook { Incident, Muddle, Notebook, Origin }
 import ./rules {
   can_offer, changes_only, has_coined, has_heard_no, has_refused, has_shown, has_talked,
-  is_fair_description, is_fair_exchange, is_ruled_out, knows, learns_only_from_sight, meaning,
-  refused_sheep, sightings_add_up, talks_add_up, today,
+  is_fair_description, is_fair_exchange, knows, learns_only_from_sight, meaning, refused_sheep,
+  sightings_add_up, talks_add_up, today,
 }
 import ./sense { Example }
 import ./shepherd { Fetched, Shepherd, has_said, is_corrected }
@@ -212,11 +212,13 @@ pub fn Valley.say_no(edit self, meant: SheepName?) -> (Request, Lesson) {
     fails and identical(self, old self)
   }
 
-  // The sheep isn't brought straight back, while there's any other that isn't ruled out.
+  // The sheep isn't brought straight back, while there's any fleece that hasn't been refused.
   claim if old @open_request is some(request)
       and refused_sheep(old self, request, meant) is some(wrong) {
     if @shepherd(request.shepherd).fetch(request.word, @flock)?.sheep.name == wrong {
-      every other: SheepName { is_ruled_out(self, request.shepherd, request.word, other) }
+      every other: SheepName {
+        has_refused(self, request.shepherd, request.word, @flock.sheep(other).fleece)
+      }
     }
   }
 
