@@ -5,7 +5,6 @@ SPEC.md is a short brief. These are the readings that were chosen.
 - **What is "a word"?** A color word. The rest of a shepherd's speech is plain English that names no color. The narrator does name colors, for the player's eyes only.
 - **When does a shepherd "use" a word?** From the moment that they are shown a sheep for it, or coin it. Being asked for a strange word teaches them nothing, and they don't repeat it.
 - **Is a sheep "closest" if the shepherd has learned that its shade is wrong?** No. It comes after every sheep that isn't ruled out.
-- **What if every sheep is ruled out?** The nearest is brought, even if it was just refused. After `name hob ember`, three bare noes do it, and Ada then brings Hob however often he's refused. She could instead prefer a sheep that hasn't itself been refused, or bring none.
 - **Can two shepherds of one hill disagree?** Not in the dictionary. If Ada's ember is red and Bram's is blue, their row says lilac, which neither pictures, and notes no dispute. It could instead give each a row.
 - **Are hills 20.8 apart in dispute?** No, since distances are rounded down. Exact distances would make it one.
 - **May a teacher point at a sheep that they wouldn't call by the word?** Yes, up to 50 from its heart, which is how words drift. So now and then a shepherd has no word for a sheep, and names it at the gate that same evening. They could instead be held to their own limit.
@@ -17,7 +16,7 @@ SPEC.md is a short brief. These are the readings that were chosen.
 2. A shepherd fetches the sheep that is closest to their own understanding of the word.
 3. That understanding comes only from sheep that they saw themselves, as the fleeces were then, and they can recall every example behind it.
 4. A dictionary entry lists exactly the shepherds who use the word, and every word in use has an entry.
-5. A correction sticks: a shepherd doesn't bring straight back a sheep that I refused, while there is any other that they haven't ruled out.
+5. A correction sticks: a shepherd never brings straight back a sheep that I refused, unless every fleece in the flock is exactly one of their counterexamples for the word.
 6. Sheep that bump come away with a mix of their two colors, and no dye is made or lost.
 
 ## Other rules

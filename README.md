@@ -68,7 +68,9 @@ Here `>` marks what you type. Three numbers are a color's red, yellow and blue d
 A shepherd remembers a word's last six examples and last six counterexamples. The word's *heart* is
 the average of the examples, where yours count three times, a neighbor's twice and their own once. A
 counterexample *rules out* its own shade, and any that's nearer to it than to every example. They
-fetch the sheep nearest the heart, and one that's ruled out only if all of them are.
+fetch the sheep nearest the heart, and one that's ruled out only if all of them are. Then they sound
+doubtful, and pass over each sheep whose fleece today is exactly that of a counterexample, whoever it
+came from, unless that leaves none. So a refused sheep may come back once its refusal is forgotten.
 
 Refusing an example's shade drops that example. If the word has no other, the shepherd goes on
 picturing it until there is one, and remembers the refusal for as long, as one of their six.
@@ -104,10 +106,11 @@ lookups, such as `Flock.sheep` and `Remark.coinage`, which should be read as par
 - After you ask one shepherd for a sheep, a yes or a no is taken if they brought one, and `no SHEEP`
   even if they were puzzled. Any other changes nothing, as after `ask all`. It's always about the
   latest fetch, with the fleeces as they were then.
-- After a no, the shepherd doesn't bring that sheep straight back, unless the whole flock is ruled out
-  or the sheep that you meant has the same fleece. Three bare noes can rule out the whole flock, and
-  then `no SHEEP` is the way on. A neighbor can't talk them into a shade that they have ruled out,
-  and they don't describe it by that word.
+- No fetch brings a fleece that's exactly one of the shepherd's counterexamples for the word, unless
+  every fleece in the flock is one. So with that exception, a sheep that you refuse isn't brought
+  straight back. It isn't refused if the sheep that you meant has the same fleece.
+- A shepherd is doubtful of any sheep that they bring and have ruled out. A neighbor can't talk them
+  into such a shade, and they don't describe it by that word.
 
 **The dictionary**
 - It has one entry for each word that a shepherd knows, and none for any other. They're in Unicode's

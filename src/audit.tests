@@ -188,7 +188,8 @@ fn Audit.check_fetch(self, who: ShepherdName, word: Str) {
 
   heart = recalled.heart()
   allowed = @flock().filter(((_, fleece)) => recalled.allows(fleece))
-  pool = if allowed.is_empty() { @flock() } else { allowed }
+  unrefused = @flock().filter(((_, fleece)) => not recalled.wrong.has(fleece))
+  pool = [allowed, unrefused].first_where(it => not it.is_empty()) else @flock()
   best = pool.filter(one => pool.all(other => gap(one.1, heart) <= gap(other.1, heart)))
   first = best.map(it => it.0).sorted()[0]
   expect answer.starts_with("{who.title} brings {first} ")

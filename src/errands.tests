@@ -21,6 +21,18 @@ test "an errand can always be done" (seed: u64) {
   }
 }
 
+test "an errand doesn't count on a refused sheep, even when every sheep is ruled out" (seed: u64) {
+  var valley = Valley(seed: 1), errands = Errands(seed)
+  _ = valley.name(:pip, "dusk")
+  _ = valley.end_day()
+  _ = valley.start_day()
+  expect valley.ask(:edda, "dusk")?.sheep.name == :pip
+  _ = valley.say_no(none)
+  valley.tell(:edda, :quill, "sloe")
+  errands.renew(valley)
+  expect errands.current == Errand { shepherd: :edda, sheep: :quill }
+}
+
 test "only the first request to its shepherd counts" (brought: SheepName?) {
   var errands = with_errand()
   expect errands.see_fetch(:bram, :hob) is none

@@ -147,6 +147,10 @@ pub fn Sense.covers(self, color: Color) -> Bool {
 
 pub fn Sense.has_example(self, color: Color) -> Bool { @examples.any(it => it.fleece == color) }
 
+fn Sense.has_counterexample(self, color: Color) -> Bool {
+  @counterexamples.any(it => it.fleece == color)
+}
+
 // Returns the sheep that best fits the word, and the first of them if there's a tie.
 pub fn Sense.closest(self, candidates: [Sheep]) -> Sheep {
   require not candidates.is_empty()
@@ -159,13 +163,17 @@ pub fn Sense.closest(self, candidates: [Sheep]) -> Sheep {
   }
 
   heart = @heart()
-  candidates.min_by(sheep => (@rules_out(sheep.fleece), heart.squared_distance(sheep.fleece)))
-    else panic("there's a candidate")
+  candidates.min_by(sheep => {
+    fleece = sheep.fleece
+    (@rules_out(fleece), @has_counterexample(fleece), heart.squared_distance(fleece))
+  }) else panic("there's a candidate")
 }
 
-// A shade that isn't ruled out beats one that is. Otherwise the one nearer to the heart wins.
+// A shade that isn't ruled out beats one that is, and one that's only like a counterexample beats
+// a counterexample itself. Otherwise the one nearer to the heart wins.
 pub spec fn fits_at_least_as_well(sense: Sense, a: Color, b: Color) -> Bool {
   if sense.rules_out(a) != sense.rules_out(b) { return sense.rules_out(b) }
+  if is_refused(sense, a) != is_refused(sense, b) { return is_refused(sense, b) }
   sense.heart().squared_distance(a) <= sense.heart().squared_distance(b)
 }
 

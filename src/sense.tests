@@ -38,6 +38,21 @@ test "if every sheep is ruled out the nearest is chosen, and a tie goes to the f
   expect sense.closest(pen([dyed(90, 90, 0), dyed(50, 0, 0), dyed(0, 50, 0)])).name == :hob
 }
 
+test "a counterexample's own fleece is passed over, whoever it came from" (source: Source) {
+  var sense = Sense(shown(dyed(0, 0, 0)))
+  sense.refuse(shown(dyed(10, 10, 0), source))
+  sheep = pen([dyed(10, 10, 0), dyed(10, 10, 0), dyed(90, 90, 0), dyed(50, 0, 0), dyed(0, 50, 0)])
+  expect sheep.all(it => sense.rules_out(it.fleece))
+  expect sense.closest(sheep) == sheep[3]
+}
+
+test "if every fleece is a counterexample the nearest is chosen, and a tie goes to the first" {
+  fleeces = [dyed(90, 90, 0), dyed(50, 0, 0), dyed(0, 50, 0)]
+  var sense = Sense(shown(dyed(0, 0, 0)))
+  for fleece in fleeces { sense.refuse(shown(fleece)) }
+  expect sense.closest(pen(fleeces)).name == :hob
+}
+
 test "the latest word on a shade wins" {
   red = dyed(80, 0, 0)
   var sense = Sense(shown(red))

@@ -91,6 +91,11 @@ pub fn Shepherd.fetch(self, word: Word, flock: Flock) -> Fetched? {
       or every other: SheepName { is_refused(sense, flock.sheep(other).fleece) }
   }
 
+  // They sound doubtful about any sheep that they've ruled out.
+  claim if result is some(fetched) and @senses.get(word) is some(sense) {
+    not sense.rules_out(fetched.sheep.fleece) or fetched.confidence == :doubtful
+  }
+
   sense = try @senses.get(word)
   sheep = sense.closest(flock.everyone())
   Fetched { sheep, confidence: confidence(sense, sheep) }
