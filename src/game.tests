@@ -127,6 +127,79 @@ test "the dictionary gives each hill's meaning, and notes where they differ" {
   expect last_reply(["ask ada for ember", "dictionary ember"]) == "No shepherd uses *ember*."
 }
 
+test "two shepherds of a hill have a row each while they disagree" {
+  lines = ["tell Ada Gussie ember", "tell Bram Pip ember"]
+  expect last_reply(lines + ["dictionary ember"]) == """
+    *ember* (coined by you on day 1, for Gussie)
+      High Fell  red       95/10/5     used by Ada
+      High Fell  blue      5/5/95      used by Bram
+      Disputed: Bram has it bluer than Ada.
+    """
+  expect last_reply(lines + ["ask Bram for ember", "no Gussie", "dictionary ember"]) == """
+    *ember* (coined by you on day 1, for Gussie)
+      High Fell  red       95/10/5     used by Ada and Bram
+      Day 1: Bram brought Pip, but you meant Gussie.
+    """
+}
+
+test "a yes can part two shepherds who were taught together" {
+  expect last_reply(three_noes + ["yes", "dictionary"]) == """
+    A DICTIONARY OF THE HILL DIALECT, day 1
+
+    *ember* (coined by you on day 1, for Hob)
+      High Fell  sage      10/55/45    used by Ada
+      High Fell  orange    70/90/0     used by Bram
+      Disputed: Bram has it redder than Ada.
+      Day 1: Ada brought Otto, and was wrong.
+      Day 1: Ada brought Lark, and was wrong.
+      For 1 more, see: dictionary ember
+    """
+}
+
+test "shepherds who are 21 apart have a row each, and those who are nearer share one" {
+  expect last_reply([
+    "tell Ada Gussie ember",
+    "tell Cora Lark butter",
+    "bump Gussie Hob",
+    "bump Lark Nib",
+    "tell Bram Gussie ember",
+    "tell Dunn Lark butter",
+    "dictionary",
+  ]) == """
+    A DICTIONARY OF THE HILL DIALECT, day 1
+
+    *butter* (coined by you on day 1, for Lark)
+      Beckside   yellow    5/95/0      used by Cora
+      Beckside   yellow    5/74/1      used by Dunn
+      Disputed: Dunn has it less yellow than Cora.
+
+    *ember* (coined by you on day 1, for Gussie)
+      High Fell  red       92/20/4     used by Ada and Bram
+    """
+}
+
+test "the disputes within hills come first, and hills with a meaning in common have none" {
+  expect last_reply([
+    "tell Ada Gussie ember",
+    "tell Bram Pip ember",
+    "tell Cora Pip ember",
+    "tell Edda Lark ember",
+    "tell Finn Mabel ember",
+    "dictionary ember",
+  ]) == """
+    *ember* (coined by you on day 1, for Gussie)
+      High Fell  red       95/10/5     used by Ada
+      High Fell  blue      5/5/95      used by Bram
+      Beckside   blue      5/5/95      used by Cora
+      Far Moor   yellow    5/95/0      used by Edda
+      Far Moor   green     5/90/80     used by Finn
+      Disputed: Bram has it bluer than Ada.
+      Disputed: Finn has it bluer than Edda.
+      Disputed: Far Moor has it yellower than High Fell.
+      Disputed: Far Moor has it yellower than Beckside.
+    """
+}
+
 test "an entry records puzzled replies and wrong sheep" {
   lines = ["name gussie ember", "ask finn ember", "ask edda ember", "ask ada ember", "no otto"]
   expect last_reply(lines + ["dictionary ember"]) == """
