@@ -200,8 +200,14 @@ fn Audit.check_row(self, word: Str, row: Str) {
   meaning = row.cut_text("used by").0
   users = shepherds_in(row)
   expect users.all(who => meaning.trim().starts_with(who.hill.title))
-  expect parse_dyes(meaning.words().last() else "")
-    == average(users.map(who => @recall(who, word).heart()))
+  shade = parse_dyes(meaning.words().last() else "")
+  hearts = users.map(who => @recall(who, word).heart())
+  expect shade == average(hearts)
+
+  // None of them would dispute the row, or another who shares it.
+  for heart in hearts {
+    expect not is_disputed(heart, shade) and not hearts.any(other => is_disputed(heart, other))
+  }
 }
 
 // Compares the dictionary with the words that each shepherd owns to, and can fetch by.
@@ -277,6 +283,8 @@ fn number(text: Str) -> Int { text.to_int() else panic("not a number") }
 fn gap(a: Dyes, b: Dyes) -> Int {
   (a[0] - b[0]).pow(2) + (a[1] - b[1]).pow(2) + (a[2] - b[2]).pow(2)
 }
+
+fn is_disputed(a: Dyes, b: Dyes) -> Bool { gap(a, b) >= 21 * 21 }
 
 fn starred_in(text: Str) -> List<Text> {
   parts = text.split('*').list()

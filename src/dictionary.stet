@@ -8,10 +8,17 @@ import ./word { Word }
 // One shepherd's use of a word, and the shade that they picture.
 pub data Usage { shepherd: ShepherdName, heart: Color }
 
-pub data Entry { word: Word, usages: List<Usage> }
+pub type Entry { pub readonly word: Word, pub readonly usages: List<Usage> }
+  // They're in the shepherds' order, so nobody is there twice.
+  claim every later in 0..@usages.size {
+    every earlier in 0..later {
+      Int(@usages[earlier].shepherd) < Int(@usages[later].shepherd)
+    }
+  }
 
 // Has one entry for each word that anyone uses, in alphabetical order.
 pub fn compile(shepherds: [Shepherd]) -> List<Entry> {
+  proved require every at, shepherd in shepherds { Int(shepherd.name) == at }
   claim every entry in result {
     lists_exactly_its_users(entry, shepherds) and entry.usages.size > 0
   }
@@ -48,6 +55,7 @@ fn words_in_use(shepherds: [Shepherd]) -> List<Word> {
 
 // The entry lists nobody if the word isn't in use.
 pub fn look_up(shepherds: [Shepherd], word: Word) -> Entry {
+  proved require every at, shepherd in shepherds { Int(shepherd.name) == at }
   claim result.word == word and lists_exactly_its_users(result, shepherds)
   claim every usage in result.usages {
     any user in shepherds {
@@ -76,6 +84,11 @@ pub fn Entry.dialects(self) -> List<Dialect> {
     any dialect in result { dialect.hill == usage.shepherd.hill }
   }
 
+  // Nobody shares a row with a shepherd who pictures something else.
+  claim every dialect in result {
+    are_all_alike(@usages.filter(usage => dialect.users.has(usage.shepherd)))
+  }
+
   // No hill has two.
   claim every at in 1..result.size { Int(result[at - 1].hill) < Int(result[at].hill) }
 
@@ -90,6 +103,12 @@ pub spec fn is_dialect_of(dialect: Dialect, entry: Entry) -> Bool {
     and dialect.heart.red == local.sum(usage => usage.heart.red) / local.size
     and dialect.heart.yellow == local.sum(usage => usage.heart.yellow) / local.size
     and dialect.heart.blue == local.sum(usage => usage.heart.blue) / local.size
+}
+
+spec fn are_all_alike(usages: [Usage]) -> Bool {
+  every one in usages {
+    every other in usages { one.heart.distance(other.heart) < 21 }
+  }
 }
 
 fn dialect_of(hill: Hill, usages: [Usage]) -> Dialect? {
