@@ -5,7 +5,6 @@ SPEC.md is a short brief. These are the readings that were chosen.
 - **What is "a word"?** A color word. The rest of a shepherd's speech is plain English that names no color. The narrator does name colors, for the player's eyes only.
 - **When does a shepherd "use" a word?** From the moment that they are shown a sheep for it, or coin it. Being asked for a strange word teaches them nothing, and they don't repeat it.
 - **Is a sheep "closest" if the shepherd has learned that its shade is wrong?** No. It comes after every sheep that isn't ruled out.
-- **Can two shepherds of one hill disagree?** Not in the dictionary. If Ada's ember is red and Bram's is blue, their row says lilac, which neither pictures, and notes no dispute. It could instead give each a row.
 - **Are hills 20.8 apart in dispute?** No, since distances are rounded down. Exact distances would make it one.
 - **May a teacher point at a sheep that they wouldn't call by the word?** Yes, up to 50 from its heart, which is how words drift. So now and then a shepherd has no word for a sheep, and names it at the gate that same evening. They could instead be held to their own limit.
 - **Does asking for a word coin it?** No, so an entry can say that it puzzled someone before the day it was coined. The origin could instead be the first asking.
@@ -15,9 +14,10 @@ SPEC.md is a short brief. These are the readings that were chosen.
 1. A shepherd never uses a word that they haven't heard or coined.
 2. A shepherd fetches the sheep that is closest to their own understanding of the word.
 3. That understanding comes only from sheep that they saw themselves, as the fleeces were then, and they can recall every example behind it.
-4. A dictionary entry lists exactly the shepherds who use the word, and every word in use has an entry.
+4. A dictionary entry lists each shepherd who uses the word exactly once, under their own hill, and nobody else. Every word in use has an entry.
 5. A correction sticks: a shepherd never brings straight back a sheep that I refused, unless every fleece in the flock is exactly one of their counterexamples for the word.
 6. Sheep that bump come away with a mix of their two colors, and no dye is made or lost.
+7. Two shepherds share a row of an entry only if they picture the word less than 21 apart.
 
 ## Other rules
 - Commands and names ignore case. A word is letters in any script, which single hyphens or apostrophes may join. Typographic ones, as in d’or, count as the plain ones.
@@ -34,6 +34,8 @@ SPEC.md is a short brief. These are the readings that were chosen.
 - Neighbors are Ada and Bram, Bram and Cora, and so on to Finn. Each gate has at most one lesson in an evening, and the teacher points at a sheep of their own hill, so a word doesn't travel while that hill has nothing like it.
 - A pupil refuses an example that they have ruled out, or a far-fetched one from another hill. They take another hill's compound only if they have no word for the sheep.
 - Each night has one bump on each hill. There may also be stains, and two sheep may swap hills.
-- Two hills dispute a word if their meanings are 21 or more apart.
+- While a hill's two shepherds picture a word 21 or more apart, each has a row with what they picture, in the order of the alphabet. Otherwise they share a row, with the average.
+- After all of an entry's rows, each hill that has two gets a dispute line, in the order of the hills. It compares the later shepherd with the earlier.
+- The disputes between hills come next. Two hills dispute a word when every row of one is 21 or more from every row of the other. The later hill is compared with the earlier by their nearest two rows, by exact distance. A tie goes to the earlier hill's first row, and then to the later hill's.
 - An entry's dated incidents are history, so they can name shepherds who don't use the word. The whole dictionary shows the last two for each word, and a repeated incident only once.
 - An errand is set only for a shepherd with two or more words, one of which fetches the sheep that morning. The first request to them decides it, even by `ask all`. Naming or describing the sheep in their sight calls it off.

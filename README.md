@@ -60,7 +60,7 @@ Here `>` marks what you type. Three numbers are a color's red, yellow and blue d
 | `recall SHEPHERD [WORD]` | Lists their words, or the examples behind one. |
 | `bump SHEEP SHEEP` | Mixes two fleeces. |
 | `evening` | Ends the day. The shepherds talk, the sheep get into trouble, and the weaver may set an errand. |
-| `dictionary [WORD]` | Shows who uses each word, what it means on each hill, and its disputes and mix-ups. |
+| `dictionary [WORD]` | Shows who uses each word, what it means on each hill, and its disputes and mix-ups. Two shepherds of a hill who disagree get a row each. |
 | `help`, `quit` | |
 
 ## How a shepherd understands a word
@@ -115,8 +115,12 @@ lookups, such as `Flock.sheep` and `Remark.coinage`, which should be read as par
 **The dictionary**
 - It has one entry for each word that a shepherd knows, and none for any other. They're in Unicode's
   order, so écru comes after zinc.
-- An entry's rows list exactly the shepherds who know the word, each under their own hill, with the
-  average of what they picture. Two hills dispute it exactly when those are 21 or more apart.
+- An entry's rows list each shepherd who knows the word exactly once, under their own hill, and nobody
+  else. A hill's two shepherds share a row, with the average of what they picture, exactly when they
+  picture it less than 21 apart. Otherwise each has a row with what they picture, and they dispute it.
+- Two hills dispute a word exactly when every row of one is 21 or more from every row of the other,
+  and it's their nearest two rows that are compared. That each dispute is given once, and in order, is
+  only tested.
 - Every entry has an origin. That it's the right one is only tested.
 
 **The flock**
@@ -136,7 +140,7 @@ src/audit.tests plays generated games and long seasons, and checks from the prin
 - that each sheep that a shepherd recalls is one that they saw for that word, as it was that day
 - that each fetch follows from what the shepherd recalls, and a refused sheep doesn't come back
 - that a sheep shown to a puzzled shepherd goes to that shepherd
-- that the dictionary's rows match what the shepherds say they know and recall
+- that the dictionary's rows and disputes match what the shepherds say they know and recall
 - that a bump conserves the dye that `flock` shows.
 
 Other tests cover when words are stretched, coined and accepted, how sure a shepherd sounds, which

@@ -2,7 +2,7 @@
 // player would. It shares no code with the game's own working of them.
 import random
 import ./game { Game }
-import ./hills { SheepName, ShepherdName }
+import ./hills { Hill, SheepName, ShepherdName }
 
 table Sample | word: Str {
   ember      | "ember"
@@ -210,6 +210,41 @@ fn Audit.check_row(self, word: Str, row: Str) {
   }
 }
 
+// Works out from the shepherds' recollections which rows and disputes an entry should have.
+fn Audit.check_entry(self, word: Str) {
+  var rows = List<(List<ShepherdName>, Dyes)>(), disputes = List<Text>()
+  for hill in Hill.all {
+    users = ShepherdName.all.filter(who => who.hill == hill and @recall(who, word).right.size > 0)
+    hearts = users.map(who => @recall(who, word).heart())
+    if users.size == 2 and is_disputed(hearts[0], hearts[1]) {
+      for at, who in users { rows.push(([who], hearts[at])) }
+      disputes.push("{users[1].title} than {users[0].title}.")
+    } else if users.size > 0 {
+      rows.push((users, average(hearts)))
+    }
+  }
+
+  for (one, other) in [(Hill.fell, Hill.beck), (:fell, :moor), (:beck, :moor)] {
+    ours = rows.filter(row => row.0[0].hill == one)
+    theirs = rows.filter(row => row.0[0].hill == other)
+    if ours.is_empty() or theirs.is_empty() { continue }
+    if ours.all(a => theirs.all(b => is_disputed(a.1, b.1))) {
+      disputes.push("{other.title} than {one.title}.")
+    }
+  }
+
+  lines = @peek("dictionary {word}")
+  expect lines.filter_map(line => line.cut_text("used by").1.map(users => shepherds_in(users)))
+    == rows.map(row => row.0)
+  expect lines.filter_map(line => parties_to(line)) == disputes
+}
+
+// A dispute's line without its comparison, as in "Bram than Ada."
+fn parties_to(line: Str) -> Text? {
+  (later, rest) = (try line.strip_prefix("  Disputed: ")).cut_text(" has it ")
+  "{later} than {try (try rest).cut_text(" than ").1}"
+}
+
 // Compares the dictionary with the words that each shepherd owns to, and can fetch by.
 fn Audit.check_dictionary(edit self) {
   var listed = List<(ShepherdName, Text)>(), headwords = List<Text>()
@@ -221,6 +256,8 @@ fn Audit.check_dictionary(edit self) {
     @check_row(word, line)
     expect @peek("dictionary {word}").has(line)
   }
+
+  for word in headwords { @check_entry(word) }
 
   var owned = List<(ShepherdName, Text)>()
   for who in ShepherdName.all {

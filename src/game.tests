@@ -204,7 +204,9 @@ test "an entry records puzzled replies and wrong sheep" {
   lines = ["name gussie ember", "ask finn ember", "ask edda ember", "ask ada ember", "no otto"]
   expect last_reply(lines + ["dictionary ember"]) == """
     *ember* (coined by you on day 1, for Gussie)
-      High Fell  vermilion 90/32/10    used by Ada and Bram
+      High Fell  vermilion 85/55/15    used by Ada
+      High Fell  red       95/10/5     used by Bram
+      Disputed: Bram has it less yellow than Ada.
       Day 1: It puzzled Finn.
       Day 1: It puzzled Edda.
       Day 1: Ada brought Gussie, but you meant Otto.

@@ -34,3 +34,6 @@ pub table ShepherdName | title: Str | hill: Hill {
 
 // A tie between sheep goes to the earlier name, which has to be the first in the alphabet.
 expect SheepName.all.map(name => name.title).is_sorted()
+
+// A hill's rows in the dictionary are in the shepherds' order, which has to be the alphabet's too.
+expect ShepherdName.all.map(name => name.title).is_sorted()

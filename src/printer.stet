@@ -1,5 +1,5 @@
 // Sets the dictionary in type.
-import ./dictionary { Entry, lists_exactly_its_users }
+import ./dictionary { Dialect, Entry, lists_exactly_its_users }
 import ./notebook { Incident, Origin }
 import ./page { Page, listed }
 import ./palette
@@ -35,11 +35,15 @@ fn show_entry(edit page: Page, valley: Valley, entry: Entry, max_incidents: Size
   page.say("{starred(entry.word)} ({etymology(origin)})")
   for dialect in entry.dialects() {
     meaning = "{page.shade_cell(dialect.heart)} {palette.dyes(dialect.heart).pad_end(11)}"
-    users = listed(dialect.users.map(name => name.title))
-    page.line("  {dialect.hill.title.pad_end(10)} {meaning} used by {users}")
+    page.line("  {dialect.hill.title.pad_end(10)} {meaning} used by {users(dialect)}")
   }
 
-  for (one, other) in entry.disagreements() {
+  for (one, other) in entry.disputes_within_hills() {
+    difference = palette.comparative(other.heart, one.heart)
+    page.say("Disputed: {users(other)} has it {difference} than {users(one)}.", indent: 2)
+  }
+
+  for (one, other) in entry.disputes_between_hills() {
     difference = palette.comparative(other.heart, one.heart)
     page.say("Disputed: {other.hill.title} has it {difference} than {one.hill.title}.", indent: 2)
   }
@@ -54,6 +58,8 @@ fn show_entry(edit page: Page, valley: Valley, entry: Entry, max_incidents: Size
     page.say("For {incidents.size - shown.size} more, see: dictionary {entry.word}", indent: 2)
   }
 }
+
+fn users(dialect: Dialect) -> Text { listed(dialect.users.map(name => name.title)) }
 
 fn etymology(origin: Origin) -> Text {
   coiner = origin.coiner?.title else "you"

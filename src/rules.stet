@@ -1,6 +1,6 @@
 // The terms in which the valley's claims say who may learn what. None of this is compiled.
 import ./color { Color }
-import ./dictionary { Dialect, Entry, is_dialect_of, lists_exactly_its_users }
+import ./dictionary { Entry, lists_exactly_its_users }
 import ./flock { Sheep }
 import ./gate { Offer }
 import ./hills { SheepName, ShepherdName }
@@ -228,12 +228,13 @@ spec fn is_persuasive(exchange: Exchange, who: ShepherdName, word: Word) -> Bool
     and exchange.response is :learned | :persuaded
 }
 
-// The rows that the dictionary prints for a word name a shepherd exactly if they know it, and then
-// only under their own hill.
+// The rows that the dictionary prints for a word name a shepherd once if they know it, under their
+// own hill, and otherwise not at all.
 pub proof fn rows_list_exactly_the_users(valley: Valley, entry: Entry, who: ShepherdName) {
   require lists_exactly_its_users(entry, valley.shepherds)
   claim if entry.dialects() returns rows {
-    knows(valley, who, entry.word) == rows.any(row => row.users.has(who))
+    rows.flat_map(row => row.users).count_of(who)
+        == (if knows(valley, who, entry.word) { 1 } else { 0 })
       and every row in rows { not row.users.has(who) or row.hill == who.hill }
   }
 
@@ -241,9 +242,4 @@ pub proof fn rows_list_exactly_the_users(valley: Valley, entry: Entry, who: Shep
   spec users = valley.shepherds.filter(shepherd => shepherd.senses.has(entry.word))
   prove knows(valley, who, entry.word) == users.has(valley.shepherds[Int(who)])
   prove knows(valley, who, entry.word) == listed.has(who)
-  prove every row: Dialect {
-    if is_dialect_of(row, entry) {
-      row.users.has(who) == (listed.has(who) and row.hill == who.hill)
-    }
-  }
 }
