@@ -5,10 +5,6 @@ SPEC.md is a short brief. These are the readings that were chosen.
 - **What is "a word"?** A color word. The rest of a shepherd's speech is plain English that names no color. The narrator does name colors, for the player's eyes only.
 - **When does a shepherd "use" a word?** From the moment that they are shown a sheep for it, or coin it. Being asked for a strange word teaches them nothing, and they don't repeat it.
 - **Is a sheep "closest" if the shepherd has learned that its shade is wrong?** No. It comes after every sheep that isn't ruled out.
-- **Are hills 20.8 apart in dispute?** No, since distances are rounded down. Exact distances would make it one.
-- **May a teacher point at a sheep that they wouldn't call by the word?** Yes, up to 50 from its heart, which is how words drift. So now and then a shepherd has no word for a sheep, and names it at the gate that same evening. They could instead be held to their own limit.
-- **Does asking for a word coin it?** No, so an entry can say that it puzzled someone before the day it was coined. The origin could instead be the first asking.
-- **Which spellings are one word?** Those that are alike in lower case. So WEISS isn't weiß, IŞIK isn't ışık, and an invisible mark makes a second word that looks like the first. A word that needs a Persian non-joiner or a Tibetan syllable dot is refused, and écru is listed after zinc. Doing better would take each language's own rules.
 
 ## Rules that must always hold
 1. A shepherd never uses a word that they haven't heard or coined.
@@ -21,9 +17,10 @@ SPEC.md is a short brief. These are the readings that were chosen.
 
 ## Other rules
 - Commands and names ignore case. A word is letters in any script, which single hyphens or apostrophes may join. Typographic ones, as in d’or, count as the plain ones.
+- Two spellings are one word if they're alike in lower case, and the dictionary is in Unicode's order. README.md gives the limits of both.
 - A mistaken line gets a hint and changes nothing. A blank line gets no reply, and the end of the input counts as `quit`.
 - Shepherds start with no color words, and never forget a word.
-- A word applies as far from its heart as its furthest example, and at least 20. Distance is a straight line through the three dyes. It is rounded down before it meets a limit such as this one, but not when sheep are compared. Averages are rounded down.
+- A word applies as far from its heart as its furthest example, and at least 20. Distance is a straight line through the three dyes. It is rounded down before it meets a limit such as this one, so 20.9 is no dispute, but not when sheep or rows are compared. Averages are rounded down.
 - If two sheep fit a word equally, the first in the alphabet is fetched.
 - A yes or a no has to come before the next `name`, `tell`, `describe`, `bump`, `evening` or `ask all`. A `recall` leaves it waiting, even for a word that the shepherd doesn't know.
 - If the sheep that was meant has exactly the fleece of the one that was brought, neither is refused.
@@ -32,10 +29,12 @@ SPEC.md is a short brief. These are the readings that were chosen.
 - A shade about as near to two words gets both, such as dusk-ember. A coinage's sheep becomes a counterexample of the words that it was made from.
 - A word with a hyphen, even the player's, is never made into a longer compound.
 - Neighbors are Ada and Bram, Bram and Cora, and so on to Finn. Each gate has at most one lesson in an evening, and the teacher points at a sheep of their own hill, so a word doesn't travel while that hill has nothing like it.
+- A teacher may point at a sheep that they wouldn't call by the word, up to 50 from its heart, which is how words drift.
 - A pupil refuses an example that they have ruled out, or a far-fetched one from another hill. They take another hill's compound only if they have no word for the sheep.
 - Each night has one bump on each hill. There may also be stains, and two sheep may swap hills.
 - While a hill's two shepherds picture a word 21 or more apart, each has a row with what they picture, in the order of the alphabet. Otherwise they share a row, with the average.
 - After all of an entry's rows, each hill that has two gets a dispute line, in the order of the hills. It compares the later shepherd with the earlier.
 - The disputes between hills come next. Two hills dispute a word when every row of one is 21 or more from every row of the other. The later hill is compared with the earlier by their nearest two rows, by exact distance. A tie goes to the earlier hill's first row, and then to the later hill's.
 - An entry's dated incidents are history, so they can name shepherds who don't use the word. The whole dictionary shows the last two for each word, and a repeated incident only once.
+- Asking for a word doesn't coin it, so a puzzlement may be dated before the coinage.
 - An errand is set only for a shepherd with two or more words, one of which fetches the sheep that morning. The first request to them decides it, even by `ask all`. Naming or describing the sheep in their sight calls it off.

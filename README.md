@@ -63,6 +63,11 @@ Here `>` marks what you type. Three numbers are a color's red, yellow and blue d
 | `dictionary [WORD]` | Shows who uses each word, what it means on each hill, and its disputes and mix-ups. Two shepherds of a hill who disagree get a row each. |
 | `help`, `quit` | |
 
+Two spellings are one word only if they're alike in lower case. So WEISS isn't weiß, IŞIK isn't ışık,
+and an invisible mark makes a second word that looks like the first. A word that needs a Persian
+non-joiner or a Tibetan syllable dot is refused. The dictionary is in Unicode's order, and not any
+one language's, so écru is listed after zinc.
+
 ## How a shepherd understands a word
 
 A shepherd remembers a word's last six examples and last six counterexamples. The word's *heart* is
