@@ -102,12 +102,15 @@ proof fn hills_come_in_turn(usages: [Usage]) {
   if not usages.is_empty() { hills_come_in_turn(usages[..usages.size - 1]) }
 }
 
+// A hill's shepherds share a row, unless they disagree.
 fn Entry.dialects_on(self, hill: Hill) -> List<Dialect> {
   claim result.size <= 2
   claim every dialect in result { dialect.hill == hill and is_dialect_of(dialect, self) }
   claim result.flat_map(dialect => dialect.users) == on_hill(@usages, hill).map(it => it.shepherd)
 
   local = @usages.filter(usage => usage.shepherd.hill == hill)
+
+  // A hill has two shepherds, and neither is there twice.
   prove is_in_order(local)
   prove local.size <= 2
   match local {
@@ -204,6 +207,7 @@ pub fn Entry.disputes_between_hills(self) -> List<(Dialect, Dialect)> {
   pairs
 }
 
+// Two hills disagree if even their nearest two rows do.
 fn dispute(ours: [Dialect], theirs: [Dialect]) -> (Dialect, Dialect)? {
   claim every one: Dialect {
     every other: Dialect {
