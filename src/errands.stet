@@ -1,4 +1,5 @@
 // Each morning's test of the player's dialect: get one shepherd to fetch one sheep, by words alone.
+import bytes { Bytes }
 import random
 import ./hills { SheepName, ShepherdName }
 import ./valley { Valley }
@@ -13,6 +14,8 @@ pub type Errands {
   pub readonly tried: Int = 0,
   pub readonly done: Int = 0,
 }
+
+pub Errands is Bytes
 
 pub fn Errands.new(seed: u64) -> Errands { Errands { rng: random.stream(seed, 1) } }
 

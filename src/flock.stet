@@ -1,4 +1,5 @@
 // The sheep: where each one grazes, and what color it is just now.
+import bytes { Bytes }
 import random
 import ./color { Color, blend, dyed, is_blend, soak }
 import ./hills { Hill, SheepName }
@@ -9,6 +10,8 @@ pub data Sheep { name: SheepName, fleece: Color, hill: Hill }
 pub type Flock { fleeces: List<Color>, hills: List<Hill> }
   claim @fleeces.size == SheepName.all.size and @hills.size == SheepName.all.size
   claim every hill: Hill { @hills.count_of(hill) == 4 }
+
+pub Flock is Bytes
 
 // Each hill leans toward one dye, which gives its dialect somewhere to drift.
 table at_start(name: SheepName) -> (Hill, Color) {

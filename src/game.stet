@@ -6,6 +6,7 @@ import ./narrator
 import ./page { Page }
 import ./printer
 import ./shepherd { Fetched }
+import ./snapshot { Snapshot }
 import ./speech
 import ./valley { Valley }
 import ./word { Word }
@@ -20,6 +21,15 @@ pub type Game {
 
 pub fn Game.new(seed: u64, has_swatches: Bool) -> Game {
   Game { seed, valley: Valley(seed), errands: Errands(seed), has_swatches }
+}
+
+pub fn Game.snapshot(self) -> Snapshot {
+  Snapshot { seed: @seed, valley: @valley, errands: @errands }
+}
+
+pub fn Game.resume(take saved: Snapshot, has_swatches: Bool) -> Game {
+  Snapshot { seed, valley, errands } = take saved
+  Game { seed, valley, errands, has_swatches }
 }
 
 pub fn Game.opening(self) -> List<Text> {

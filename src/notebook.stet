@@ -1,4 +1,5 @@
 // The player's field notes, which give the dictionary its histories. No shepherd reads them.
+import bytes { Bytes }
 import ./hills { SheepName, ShepherdName }
 import ./word { Word }
 
@@ -16,6 +17,8 @@ pub type Notebook {
   origins: Map<Word, Origin> = Map(),
   incidents: Map<Word, List<Incident>> = Map(),
 }
+
+pub Notebook is Bytes
 
 pub fn Notebook.new() -> Notebook { Notebook {} }
 

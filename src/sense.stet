@@ -1,5 +1,6 @@
 // What one shepherd takes one word to mean. It is worked out afresh from the examples that they
 // remember, so there is nothing behind it that they couldn't recall.
+import bytes { Bytes }
 import ./color { Color, dyed, squared_gap }
 import ./flock { Sheep }
 import ./hills { SheepName, ShepherdName }
@@ -51,6 +52,8 @@ pub type Sense {
       not is_refused(old self, right.fleece) or is_refused(self, right.fleece)
     }
   }
+
+pub Sense is Bytes
 
 pub fn Sense.new(first: Example) -> Sense {
   claim result.examples == [first] and result.counterexamples.is_empty()

@@ -1,4 +1,5 @@
 // One shepherd's vocabulary. Only this module can add to it, and each method that does says how.
+import bytes { Bytes }
 import ./flock { Flock, Sheep }
 import ./hills { SheepName, ShepherdName }
 import ./judgment { Remark, calls_it, is_parent, is_sayable, judge }
@@ -8,6 +9,8 @@ import ./sense {
 import ./word { Word }
 
 pub type Shepherd { pub readonly name: ShepherdName, pub readonly senses: Map<Word, Sense> }
+
+pub Shepherd is Bytes
 
 pub fn Shepherd.new(name: ShepherdName) -> Shepherd {
   claim result.name == name and result.senses.is_empty()

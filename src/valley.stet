@@ -1,4 +1,5 @@
 // The whole world of one game, and what the player can do in it.
+import bytes { Bytes }
 import random
 import ./color { Color, is_blend }
 import ./flock { Change, Flock, Sheep }
@@ -47,6 +48,8 @@ pub type Valley {
 
   // A yes or a no is always about the latest fetch, and the fleeces as they were for it.
   claim every pub method except [ask] { fails or @open_request is none }
+
+pub Valley is Bytes
 
 pub fn Valley.new(seed: u64) -> Valley {
   claim every shepherd in result.shepherds { shepherd.senses.is_empty() }

@@ -1,0 +1,68 @@
+import random
+import ./game { Game }
+import ./hills { SheepName, ShepherdName }
+
+// Leaves the game, and comes back to it.
+fn reopened(game: Game) -> Game {
+  Game.resume(decode(encode(game.snapshot())) else panic("it's whole"), has_swatches: false)
+}
+
+fn any_line(edit rng: random.Rng) -> Text {
+  sheep = SheepName.all[rng.below(12)].name
+  who = ShepherdName.all[rng.below(6)].name
+  word = ["ember", "dusk", "écru", "dusk-ember"][rng.below(4)]
+  match rng.below(14) {
+    0 => "name {sheep} {word}"
+    1 => "tell {who} {sheep} {word}"
+    2..=4 => "ask {who} for {word}"
+    5 => "ask all for {word}"
+    6 => "yes"
+    7 => "no"
+    8 => "no {sheep}"
+    9 => "describe {sheep}"
+    10 => "recall {who}"
+    11 => "bump {sheep} pip"
+    else => "evening"
+  }
+}
+
+test "a game that's left after every line gets the replies of one that's never left" (seed: u64) {
+  set_time_limit(120s)
+  var unbroken = Game(seed, has_swatches: false), split = copy unbroken, rng = random.new(seed)
+  for _ in 0..60 {
+    line = any_line(edit rng)
+    split = reopened(split)
+    expect split.reply(line) == unbroken.reply(line)
+  }
+
+  expect split.reply("quit") == unbroken.reply("quit")
+}
+
+// It has a counterexample, a coinage, incidents, an errand, a tally and a waiting fetch.
+fn short_game() -> Game {
+  var game = Game(seed: 1, has_swatches: false)
+  for line in [
+    "name Gussie ember", "name Pip dusk", "name Otto fox", "evening", "ask Edda for dusk", "no",
+    "ask Bram for ember", "evening", "ask Dunn for zinc",
+  ] {
+    _ = game.reply(line)
+  }
+
+  game
+}
+
+test "a file that's cut short, added to or changed in any byte isn't a saved game" {
+  file = encode(short_game().snapshot())
+  for at in 0..file.size {
+    expect decode(file[..at]) is none
+    var changed = copy file
+    changed[at] ^= 1 << (at % 8)
+    expect decode(changed) is none
+  }
+
+  expect decode(file + [0]) is none and decode(file + file) is none
+}
+
+test "a good checksum doesn't make a saved game of something else" (body: List<u8>) {
+  expect unseal(seal(body)) == body[..] and decode(seal(body)) is none
+}
