@@ -34,6 +34,7 @@ table Verb   | usage: Str                 | purpose: Str {
   bump       | "bump SHEEP SHEEP"         | "nudge two sheep together"
   evening    | "evening"                  | "end the day, and listen at the gates"
   dictionary | "dictionary [WORD]"        | "read the dialect dictionary, or one entry"
+  save       | "save FILE"                | "keep this game, to come back to it"
   help       | "help"                     | "show this list"
   quit       | "quit"                     | "go home"
 }
@@ -44,7 +45,14 @@ pub fn help_lines() -> List<Text> {
 
 const separators = ascii_set(" \t,")
 
-// Returns none for a blank line.
+// If the line begins with `save`, returns the rest of it as it was typed, which may be empty.
+pub fn file_to_save(line: [u8]) -> Str? {
+  text = try line[line.skip(0, separators)..].utf8()
+  end = text.find_in(separators) else text.size
+  if text[..end].equals_no_case_ascii(Verb.save.name) { unicode.trim(text[end..]) } else { none }
+}
+
+// Returns none for a blank line. `save` is the sitting's business, and only gets its hint here.
 pub fn parse(line: [u8]) -> Command? {
   claim if succeeds and result is some(:bump(a, b)) { a != b }
 

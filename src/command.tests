@@ -12,6 +12,11 @@ expect parse("bump hob dolly") fails Mistake { .. }
 expect parse("shear hob") fails Mistake { .. }
 expect parse([0xff]) fails Mistake { message: "That line isn't UTF-8 text." }
 
+expect file_to_save(each("SAVE  Spring,  2 ", " save\tSpring,  2\u{3000}")) == "Spring,  2"
+expect file_to_save(each("save", "Save \t")) == "" and file_to_save("save, it") == ", it"
+expect file_to_save(each("", "saved it", "name hob save")) is none
+expect file_to_save(concat(["save ", [0xff]])) is none
+
 test "any line is a command, a blank or a mistake" (line: List<u8>) {
   _ = parse(line) catch mistake { expect not mistake.message.is_empty() }
 }

@@ -273,7 +273,7 @@ test "a mistake or a look changes nothing, even while a yes or a no is awaited" 
 test "help lists every command" {
   verbs = last_reply(["help"]).lines().filter_map(line => line.words().first())
   expect verbs.join(" ")
-    == "flock name tell ask yes no describe recall bump evening dictionary help quit"
+    == "flock name tell ask yes no describe recall bump evening dictionary save help quit"
 }
 
 test "the opening gives the seed, and the player goes home with the dictionary" {

@@ -3,6 +3,7 @@ must only panic explicitly
 import cli
 import io
 import ./game { Game }
+import ./sitting { Sitting, Trouble }
 
 // Invent color words with hill shepherds. Type help in the game for its commands.
 data Options {
@@ -16,7 +17,15 @@ Options is cli.Cli { color as "--color" }
 
 fn main() -> u8 {
   options = cli.read<Options>("shepherds") catch e { return cli.report(e) }
-  play(options) catch e { return io.report(1, "shepherds: {e}") }
+  play(options) catch e {
+    match e {
+      Trouble(trouble) => io.print_error("{trouble.name}: {trouble.reason}")
+      io.Error(failure) => Log.line("shepherds: {failure}")
+    }
+
+    return 1
+  }
+
   0
 }
 
@@ -30,11 +39,11 @@ fn has_swatches(choice: Swatches) -> Bool {
 
 fn play(options: Options) {
   seed = options.seed else u64(Random.below(1_000_000))
-  var game = Game(seed, has_swatches(options.color)), input = io.stdin()
-  print(game.opening())
-  while not game.is_over {
+  var current = Sitting(Game(seed, has_swatches(options.color))), input = io.stdin()
+  print(current.game.opening())
+  while not current.game.is_over {
     // The end of the input is the player going home.
-    print(game.reply(input.read_line() else copy "quit".bytes))
+    print(current.reply(input.read_line() else copy "quit".bytes))
   }
 }
 

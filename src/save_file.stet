@@ -1,0 +1,84 @@
+// The file that a game is kept in. Each version of it is written beside the last and renamed over
+// it, so it's always whole. Each is locked before it gets the name, so no other copy can slip in.
+import file_details
+import io
+import system
+
+pub type SaveFile {
+  pub readonly name: Text,          // As the player gave it.
+  pub readonly contents: List<u8>,  // What this game last read or wrote.
+  file: io.File,                    // It holds the lock, which ends with the process.
+}
+
+// Fails with `exists` if anything has the name.
+pub fn SaveFile.create(name: Str, take contents: List<u8>) -> SaveFile {
+  path = path_of(name)
+  if io.exists(path) { fail io.error(path, :exists) }
+  file = with_draft(path, :nothing, contents, draft => publish(draft))
+  io.sync_parent(path) catch e {
+    // The game isn't kept after all, so the name is left free.
+    if is_at(file, path) { io.remove(path, durable: false) }
+    fail e
+  }
+
+  SaveFile { name, contents, file }
+}
+
+// The contents are on the disk when this returns. Fails with `changed` or `missing` if the name no
+// longer leads to what this game left there.
+pub fn SaveFile.write(edit self, take contents: List<u8>) {
+  if contents == @contents { return }
+  path = file_details.resolve_link(path_of(@name))
+  file = with_draft(path, :writable, contents, draft => {
+    if not is_at(@file, path) or @file.read_all() != @contents { fail @file.error(:changed) }
+    publish(draft)
+  })
+
+  io.sync_parent(path)
+  (@file, @contents) = (file, contents)
+}
+
+// The player may keep a game anywhere that they can write.
+fn path_of(name: Str) -> Path { system.any_path(name) }
+
+fn is_at(file: io.File, path: Path) -> Bool {
+  found = io.stat(path) else fail io.error(path, :missing)
+  found.is_same_file(file.stat())
+}
+
+// Passes `finish` a hidden file beside `path`, which is locked and has the contents on the disk.
+// `io.save` won't do for this, since it can't hand back the file with a lock on it.
+fn with_draft(
+  path: Path,
+  overwrite: system.Overwrite,
+  contents: [u8],
+  finish: fn(io.File) fails io.Error,
+) -> io.File {
+  file_details.with_parent(path, (folder, name) => {
+    draft = match Disk.draft(folder.handle, system.raw_name_bytes(name), overwrite, none) {
+      :ok(handle) => io.File.of(handle, path.display())
+      :failed(reason) => fail io.error(path, reason)
+    }
+
+    {
+      draft.lock(wait: 0s)
+      draft.write_at(0, contents)
+      draft.sync()
+      finish(draft)
+    } catch e {
+      _ = Disk.unlink(draft.handle)
+      fail e
+    }
+
+    draft
+  })
+}
+
+// Gives a draft its name, in one step.
+fn publish(draft: io.File) {
+  match Disk.publish(draft.handle, even_if_canceled: true, stays_open: true) {
+    :done => {}
+    :failed(reason) => fail draft.error(reason)
+    else => fail draft.error(:other)
+  }
+}

@@ -1,0 +1,55 @@
+// One run of the program: a game, and the file that it's kept in, if there is one.
+import io
+import ./command
+import ./game { Game }
+import ./page { Page }
+import ./save_file { SaveFile }
+import ./snapshot
+
+pub type Sitting { pub readonly game: Game, file: SaveFile? = none }
+
+// Why a game can't be opened, or can't go on.
+pub data Trouble { name: Text, reason: Text }
+
+pub fn Sitting.new(take game: Game) -> Sitting { Sitting { game } }
+
+// A move's reply is only given once the move is in the file.
+pub fn Sitting.reply(edit self, line: [u8]) -> List<Text> {
+  if command.file_to_save(line) is some(name) {
+    if @file is some(file) and (name.is_empty() or name == file.name) { return kept(file.name) }
+    if not name.is_empty() { return @save_as(name) }
+  }
+
+  reply = @game.reply(line)
+  if edit @file is some(file) {
+    file.write(snapshot.encode(@game.snapshot())) catch e {
+      fail Trouble { name: file.name, reason: "the move can't be written: {explain(e)}" }
+    }
+  }
+
+  reply
+}
+
+fn Sitting.save_as(edit self, name: Str) -> List<Text> {
+  @file = SaveFile.create(name, snapshot.encode(@game.snapshot())) catch e {
+    if e.reason == :exists {
+      return prose("{name} is already there. Choose another name.")
+    }
+
+    return prose("{name} can't be written.")
+  }
+
+  kept(name)
+}
+
+fn explain(failure: io.Error) -> Text { "{failure.reason}" }
+
+fn kept(name: Str) -> List<Text> {
+  prose("This game is kept in {name}. Come back to it with --save.")
+}
+
+fn prose(text: Str) -> List<Text> {
+  var page = Page(has_swatches: false)
+  page.say(text)
+  page.lines
+}
