@@ -105,6 +105,18 @@ test "a kept game carries on in its newest file, and writes each move there" wit
   })
 }
 
+test "a file's name is printed as it was typed, and wraps like other prose" with scenarios {
+  with_program(() => {
+    process = start_command("")
+    expect say(process, "save Two  spaces") == kept("Two  spaces")
+    expect say(process, "save The valley as it was before the frost came") == """
+      This game is kept in The valley as it was before the frost came. Come back to
+        it with --save.
+      """
+    expect file_names() == ["The valley as it was before the frost came", "Two  spaces"]
+  })
+}
+
 test "a move that can't be written gets no reply, and ends the game" with scenarios {
   with_program(() => {
     process = start_command("")

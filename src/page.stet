@@ -1,6 +1,5 @@
 // The lines of one reply, wrapped to fit a terminal.
 import unicode
-import unicode/wrapping
 import ./color { Color }
 import ./palette
 
@@ -15,9 +14,23 @@ pub fn Page.line(edit self, text: Str) { @lines.push(text) }
 
 // Adds prose. Its later lines hang two columns further in than its first.
 pub fn Page.say(edit self, text: Str, indent: Size = 0) {
-  for index, row in wrapping.at_spaces(text, F64(width - indent - 2), word => F64(columns(word))) {
+  for index, row in wrap(text.trim_end(), width - indent - 2) {
     @lines.push(" ".repeat(if index == 0 { indent } else { indent + 2 }) + row)
   }
+}
+
+// A break takes the place of one space. Every other is kept, since it may be part of a file's name.
+fn wrap(text: Str, room: Int) -> List<Text> {
+  var rows = List<Text>()
+  for word in text.split(' ') {
+    if edit rows.last() is some(row) and columns("{row} {word}") <= room {
+      row.add(" {word}")
+    } else {
+      rows.push(word)
+    }
+  }
+
+  rows
 }
 
 // A swatch's escape codes take up no room.
@@ -60,4 +73,8 @@ test "long prose is wrapped, and hangs" {
   var page = Page(false)
   page.say("baa ".repeat(21), indent: 2)
   expect page.lines == ["  " + "baa ".repeat(19).trim(), "    baa baa"]
+}
+
+test "wrapping loses nothing of a text, not even a space" (text: Text, room: u8) {
+  expect wrap(text, room).join(" ") == text
 }
