@@ -38,6 +38,19 @@ pub fn Game.opening(self) -> List<Text> {
   page.lines
 }
 
+pub fn Game.reopening(self) -> List<Text> {
+  var page = Page(@has_swatches)
+  narrator.show_return(edit page, @seed, @valley.day)
+  page.line("")
+  @show_flock(edit page)
+  if @valley.open_request is some(request) {
+    page.line("")
+    narrator.show_waiting(edit page, request)
+  }
+
+  page.lines
+}
+
 pub fn Game.reply(edit self, line: [u8]) -> List<Text> {
   var page = Page(@has_swatches)
   parsed = command.parse(line) catch mistake {
@@ -56,10 +69,7 @@ fn Game.play(edit self, order: Command, edit page: Page) {
   proved require if order is :bump(a, b) { a != b }
 
   match order {
-    :flock => {
-      narrator.show_flock(edit page, @valley.flock)
-      narrator.show_errand(edit page, @errands.current, @valley.flock)
-    }
+    :flock => @show_flock(edit page)
     :name(sheep, word) => @report_naming(@valley.name(sheep, word), sheep, word, edit page)
     :tell(name, sheep, word) => {
       @valley.tell(name, sheep, word)
@@ -95,6 +105,11 @@ fn Game.play(edit self, order: Command, edit page: Page) {
       @is_over = true
     }
   }
+}
+
+fn Game.show_flock(self, edit page: Page) {
+  narrator.show_flock(edit page, @valley.flock)
+  narrator.show_errand(edit page, @errands.current, @valley.flock)
 }
 
 fn Game.report_naming(

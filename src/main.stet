@@ -2,18 +2,18 @@ must only panic explicitly
 
 import cli
 import io
-import ./game { Game }
 import ./sitting { Sitting, Trouble }
 
 // Invent color words with hill shepherds. Type help in the game for its commands.
 data Options {
   seed: u64?,               // the same seed and commands give the same game
   color: Swatches = :auto,  // whether to show swatches of color
+  save: Text?,              // go on with the game in FILE, or keep a new one there
 }
 
 type Swatches = auto | always | off
 
-Options is cli.Cli { color as "--color" }
+Options is cli.Cli { color as "--color", save as "--save FILE" }
 
 fn main() -> u8 {
   options = cli.read<Options>("shepherds") catch e { return cli.report(e) }
@@ -38,9 +38,9 @@ fn has_swatches(choice: Swatches) -> Bool {
 }
 
 fn play(options: Options) {
-  seed = options.seed else u64(Random.below(1_000_000))
-  var current = Sitting(Game(seed, has_swatches(options.color))), input = io.stdin()
-  print(current.game.opening())
+  (begun, opening) = Sitting.begin(options.save, options.seed, has_swatches(options.color))
+  print(opening)
+  var current = begun, input = io.stdin()
   while not current.game.is_over {
     // The end of the input is the player going home.
     print(current.reply(input.read_line() else copy "quit".bytes))

@@ -1,7 +1,8 @@
 // These tests run the real main on a simulated machine.
+import file_details
 import server/scenarios {
-  DiskFault, HostProcess, becomes_true, main_host, read_file, read_file_bytes, run_command,
-  set_disk_fault, start_command, write_file,
+  CommandResult, DiskFault, HostProcess, becomes_true, main_host, read_file, read_file_bytes,
+  run_command, set_disk_fault, start_command, write_file,
 }
 import ./snapshot
 
@@ -155,5 +156,132 @@ test "a file that has taken the place of a game's own is left alone" with scenar
     theirs = read_file_bytes("valley")
     expect say(process, "evening") == "" and process.wait_for_exit(1s) == 1
     expect read_file_bytes("valley") == theirs and file_names() == ["valley"]
+  })
+}
+
+// Plays a sitting, and returns what it printed a paragraph at a time.
+fn sit(arguments: Str, lines: [Str]) -> List<Text> {
+  result = run_command(arguments, input: lines.join("\n"))
+  expect result.exit_code == 0 and result.stderr == ""
+  result.stdout.split_text("\n\n").map(part => copy part)
+}
+
+fn expect_refusal(arguments: Str, name: Str, reason: Str) {
+  (contents, names) = (read_file_bytes(name), file_names())
+  expect run_command("{arguments} --save {name}", input: "evening\n")
+    == CommandResult { exit_code: 1, stderr: "{name}: {reason}\n" }
+  expect read_file_bytes(name) == contents and file_names() == names
+}
+
+const first_day: List<Str> = [
+  "name Gussie ember", "name Pip dusk", "name Otto fox", "evening", "ask Edda for dusk",
+]
+
+test "a new game that's kept opens as any other, and then says where it's kept" with scenarios {
+  with_program(() => {
+    unkept = sit("--seed 1", first_day)
+    expect sit("--seed 1 --save valley", first_day) == unkept[..4] + [kept("valley")] + unkept[4..]
+  })
+}
+
+test "a game goes on where it was left, with its errand and its waiting fetch" with scenarios {
+  with_program(() => {
+    flock = sit("--seed 1 --save valley", first_day + ["flock"])[11]
+    expect flock.contains("Errand: the weaver wants Gussie (vermilion).")
+    lines = ["no", "ask Edda for dusk", "ask Bram for ember", "evening"]
+    expect sit("--save valley", lines)[..7] == [
+      "SHEPHERDS' WORDS FOR COLOR (seed 1)",
+      "Welcome back. It is day 2.",
+      flock,
+      "Edda brought Quill for *dusk*, and waits for a yes or a no.",
+      "Edda frowns at Quill. \"Then *dusk* is narrower than I thought.\"",
+      "Edda brings Tuppy (sage). \"You don't get a proper *dusk* any more.\"",
+      "Bram brings Gussie (vermilion). \"That's *ember*, if you squint.\"\n"
+        + "The weaver is delighted. Errands done: 1 of 1.",
+    ]
+
+    // From here the valley is tried two ways.
+    forked = sit("--seed 1 --save valley", ["SAVE  Spring, 2 ", "bump Lark Pip", "ask Dunn zinc"])
+    expect forked[1] == "Welcome back. It is day 3." and forked[3] == kept("Spring, 2")
+    expect sit("--save 'Spring, 2'", ["save", "no Nib"])[3..6] == [
+      "Dunn was puzzled by *zinc*, and waits to be shown.",
+      kept("Spring, 2"),
+      "Dunn studies Nib. \"So that's *zinc*.\"",
+    ]
+    expect sit("--save valley", ["dictionary zinc", "ask Edda for fox-dusk"])[2..5] == [
+      forked[2],
+      "No shepherd uses *zinc*.",
+      "Edda brings Tuppy (sage). \"It's what goes for *fox-dusk* these days.\"\n"
+        + "The weaver is delighted. Errands done: 2 of 2.",
+    ]
+  })
+}
+
+test "swatches aren't saved, and a look or leaving isn't a move" with scenarios {
+  with_program(() => {
+    _ = sit("--color always --save valley", first_day)
+    before = main_host().run_function(() => io.stat("valley"))
+    expect not sit("--save valley", ["flock", "baa", "quit"]).any(part => part.contains("██"))
+    expect sit("--color always --save valley", [])[2].contains("██")
+    expect main_host().run_function(() => io.stat("valley")) == before
+  })
+}
+
+test "a start is refused for another seed, or a file that isn't a whole game" with scenarios {
+  with_program(() => {
+    _ = sit("--seed 1 --save valley", first_day)
+    expect_refusal("--seed 2", "valley", "that game's seed is 1, not 2")
+
+    whole = read_file_bytes("valley") else panic("it was kept")
+    var changed = copy whole
+    changed[whole.size / 2] ^= 1
+    for contents in [[], copy "ember is red\n".bytes, copy whole[..whole.size - 1], changed] {
+      write_file("notes.txt", contents)
+      expect_refusal("", "notes.txt", "it isn't a whole saved game")
+    }
+  })
+}
+
+test "a start is refused if the file can't be read or written" with scenarios {
+  with_program(() => {
+    _ = sit("--save valley", [])
+    expect_refusal("", "no/where", "no such file or folder")
+    expect_refusal("", "data", "it's a folder")
+
+    (name, mode) = each(("valley", 0o444), ("valley", 0o222), (".", 0o555))
+    main_host()
+      .run_function(() => file_details.chmod(if name == "." { "." } else { "valley" }, mode))
+    expect_refusal("", "valley", "access is denied")
+  })
+}
+
+test "a game is open in one copy at a time, and is free once it's left or killed" with scenarios {
+  with_program(() => {
+    process = start_command("--save valley")
+    for line in ["flock", "evening"] {
+      _ = say(process, line)
+      expect_refusal("", "valley", "that game is open in another running copy")
+    }
+
+    _ = say(process, "save spring")
+    expect sit("--save valley", [])[1] == "Welcome back. It is day 2."
+    expect_refusal("", "spring", "that game is open in another running copy")
+
+    _ = say(process, "evening")
+    process.signal(:kill)
+    expect process.wait_for_exit(1s) is not none
+    expect sit("--save spring", [])[1] == "Welcome back. It is day 3."
+  })
+}
+
+test "a link leads to its game, and stays a link" with scenarios {
+  with_program(() => {
+    main_host().run_function(() => file_details.make_symlink("valley", at: "link"))
+    expect sit("", ["save link"])[4] == "link is already there. Choose another name."
+    expect_refusal("", "link", "no such file or folder")
+
+    _ = sit("--save valley", [])
+    _ = sit("--save link", ["evening", "evening"])
+    expect day_in("valley") == 3
   })
 }

@@ -5,6 +5,8 @@ import ./hills { Hill, ShepherdName }
 import ./night { Happening }
 import ./page { Page, listed }
 import ./palette
+import ./speech { starred }
+import ./valley { Request }
 
 const welcome = """
   On these hills, sheep that bump together come away with mixed colors, and the
@@ -20,11 +22,27 @@ const first_steps = """
     evening
   """
 
+fn title(seed: u64) -> Text { "SHEPHERDS' WORDS FOR COLOR (seed {seed})" }
+
 pub fn show_welcome(edit page: Page, seed: u64, flock: Flock) {
-  page.line("SHEPHERDS' WORDS FOR COLOR (seed {seed})")
+  page.line(title(seed))
   for line in "\n{welcome}\n\n".lines() { page.line(line) }
   show_flock(edit page, flock)
   for line in "\n{first_steps}".lines() { page.line(line) }
+}
+
+pub fn show_return(edit page: Page, seed: u64, day: Int) {
+  page.line(title(seed))
+  page.line("")
+  page.say("Welcome back. It is day {day}.")
+}
+
+pub fn show_waiting(edit page: Page, request: Request) {
+  (who, word) = (request.shepherd.title, starred(request.word))
+  page.say(match request.brought {
+    some(sheep) => "{who} brought {sheep.title} for {word}, and waits for a yes or a no."
+    none => "{who} was puzzled by {word}, and waits to be shown."
+  })
 }
 
 pub fn show_flock(edit page: Page, flock: Flock) {

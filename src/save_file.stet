@@ -3,6 +3,7 @@
 import file_details
 import io
 import system
+import ./snapshot
 
 pub type SaveFile {
   pub readonly name: Text,          // As the player gave it.
@@ -22,6 +23,29 @@ pub fn SaveFile.create(name: Str, take contents: List<u8>) -> SaveFile {
   }
 
   SaveFile { name, contents, file }
+}
+
+// Returns none if nothing has the name. Fails with `busy` if another copy has the file open.
+pub fn SaveFile.open(name: Str) -> SaveFile? {
+  path = path_of(name)
+  if not io.exists(path) { return none }
+  file = io.open_to_write(path, create: false)
+  if file.stat().kind != :file { fail file.error(:not_file) }  // A pipe's read might never end.
+  file.lock(wait: 0s)
+
+  // The lock is also free if another copy has just moved on to its next version.
+  if not is_at(file, path) { fail file.error(:busy) }
+
+  // A foreign file may be huge, and its beginning is enough to refuse it.
+  start = file.read_exact(0, snapshot.heading.size) else []
+  contents = if start == snapshot.heading.bytes { file.read_all() } else { start }
+  SaveFile { name, contents, file }
+}
+
+// Takes the steps of a `write` short of the last, so it fails if that would, and changes nothing.
+pub fn SaveFile.rehearse(self) {
+  path = file_details.resolve_link(path_of(@name))
+  _ = with_draft(path, :writable, @contents, draft => discard(draft))
 }
 
 // The contents are on the disk when this returns. Fails with `changed` or `missing` if the name no
@@ -66,7 +90,7 @@ fn with_draft(
       draft.sync()
       finish(draft)
     } catch e {
-      _ = Disk.unlink(draft.handle)
+      discard(draft)
       fail e
     }
 
@@ -82,3 +106,6 @@ fn publish(draft: io.File) {
     else => fail draft.error(:other)
   }
 }
+
+// A draft that can't be removed, or that a crash leaves, goes when the next one is made.
+fn discard(draft: io.File) { _ = Disk.unlink(draft.handle) }

@@ -11,7 +11,42 @@ pub type Sitting { pub readonly game: Game, file: SaveFile? = none }
 // Why a game can't be opened, or can't go on.
 pub data Trouble { name: Text, reason: Text }
 
-pub fn Sitting.new(take game: Game) -> Sitting { Sitting { game } }
+// Returns the sitting and the lines that it opens with. If `name` is given, the game is kept there.
+pub fn Sitting.begin(name: Str?, seed: u64?, has_swatches: Bool) -> (Sitting, List<Text>) {
+  if name is some(given) {
+    return begin_kept(given, seed, has_swatches) catch io.Error(failure) {
+      fail Trouble { name: given, reason: explain(failure) }
+    }
+  }
+
+  game = new_game(seed, has_swatches)
+  opening = game.opening()
+  (Sitting { game }, opening)
+}
+
+fn begin_kept(name: Str, seed: u64?, has_swatches: Bool) -> (Sitting, List<Text>) {
+  if SaveFile.open(name) is some(file) {
+    saved = snapshot.decode(file.contents)
+      else fail Trouble { name, reason: "it isn't a whole saved game" }
+    if seed is some(given) and given != saved.seed {
+      fail Trouble { name, reason: "that game's seed is {saved.seed}, not {given}" }
+    }
+
+    file.rehearse()
+    game = Game.resume(saved, has_swatches)
+    opening = game.reopening()
+    return (Sitting { game, file }, opening)
+  }
+
+  game = new_game(seed, has_swatches)
+  file = SaveFile.create(name, snapshot.encode(game.snapshot()))
+  opening = game.opening() + [""] + kept(name)
+  (Sitting { game, file }, opening)
+}
+
+fn new_game(seed: u64?, has_swatches: Bool) -> Game {
+  Game(seed else u64(Random.below(1_000_000)), has_swatches)
+}
 
 // A move's reply is only given once the move is in the file.
 pub fn Sitting.reply(edit self, line: [u8]) -> List<Text> {
@@ -42,7 +77,13 @@ fn Sitting.save_as(edit self, name: Str) -> List<Text> {
   kept(name)
 }
 
-fn explain(failure: io.Error) -> Text { "{failure.reason}" }
+fn explain(failure: io.Error) -> Text {
+  match failure.reason {
+    :busy => "that game is open in another running copy"
+    :changed => "something else has changed the file"
+    else => "{failure.reason}"
+  }
+}
 
 fn kept(name: Str) -> List<Text> {
   prose("This game is kept in {name}. Come back to it with --save.")

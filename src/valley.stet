@@ -26,7 +26,9 @@ pub type Valley {
   pub readonly shepherds: List<Shepherd>,
   pub readonly notebook: Notebook = Notebook(),
   rng: random.Rng,
-  open_request: Request? = none,  // Awaits a yes or a no, until any fleece or word changes.
+
+  // Awaits a yes or a no, until any fleece or word changes.
+  pub readonly open_request: Request? = none,
 }
   claim @shepherds.size == ShepherdName.all.size
   claim every at, shepherd in @shepherds { Int(shepherd.name) == at }
