@@ -1,9 +1,11 @@
 // These tests run the real main on a simulated machine.
 import file_details
+import tasks
 import server/scenarios {
-  CommandResult, DiskFault, HostProcess, becomes_true, main_host, read_file, read_file_bytes,
-  run_command, set_disk_fault, start_command, write_file,
+  check_concurrent, power_loss, start, CommandResult, DiskFault, HostProcess, becomes_true,
+  main_host, read_file, read_file_bytes, run_command, set_disk_fault, start_command, write_file,
 }
+import ./game { Game }
 import ./snapshot
 
 fn with_program(scene: fn()) { scenarios.run(main, autostart: false, scene) }
@@ -283,5 +285,67 @@ test "a link leads to its game, and stays a link" with scenarios {
     _ = sit("--save valley", [])
     _ = sit("--save link", ["evening", "evening"])
     expect day_in("valley") == 3
+  })
+}
+
+// What a game's file holds before any move, and after each.
+fn files_after(moves: [Str]) -> List<List<u8>> {
+  var game = Game(seed: 1, has_swatches: false), files = List<List<u8>>()
+  files.push(snapshot.encode(game.snapshot()))
+  for move in moves {
+    _ = game.reply(move)
+    files.push(snapshot.encode(game.snapshot()))
+  }
+
+  files
+}
+
+test "however a game stops, its file opens with each move that was answered" with scenarios {
+  set_time_limit(120s)
+  with_program(() => {
+    moves = ["name Gussie ember", "evening"]
+    (arguments, first_line) =
+      each(("--save valley", ""), ("", "save valley"), ("--save old", "save valley"))
+    _ = sit("--seed 1 --save old", [])
+    input = "{first_line}\n{moves.join("\n")}"
+    seen = simulate(() => run_command("--seed 1 {arguments}", input: input)).stdout
+    power_loss()
+    start([])
+
+    // If the save was refused, the moves went to the old file, or nowhere.
+    is_kept = seen.contains(kept("valley"))
+    name = if is_kept { "valley" } else if arguments == "--save old" { "old" } else { return }
+    answered = ["You call Gussie", "DAY 2"].count(reply => seen.contains(reply))
+    expect files_after(moves)[answered..].has(read_file_bytes(name) else [])
+    expect sit("--save {name}", [])[1].starts_with("Welcome back.")
+  })
+}
+
+test "of several copies that start at once, none loses another's move" with scenarios {
+  set_time_limit(120s)
+  with_program(() => {
+    if each(true, false) { _ = sit("--save valley", []) }
+    results = simulate(only: [], () => {
+      tasks.map_index(3, _ => run_command("--save valley", input: "evening\nevening\n"))
+    })
+
+    played = results.count(result => result.exit_code == 0)
+    expect played >= 1 and day_in("valley") == 1 + 2 * played
+    for result in results { expect result.exit_code == 0 or result.stdout == "" }
+  })
+}
+
+test "a second copy that starts at any point of a sitting is refused, or comes after it"
+    with scenarios {
+  set_time_limit(120s)
+  with_program(() => {
+    if each(true, false) { _ = sit("--seed 1 --save valley", []) }
+    check_concurrent(
+      "--seed 1 --save valley",
+      "--seed 1 --save valley",
+      busy: ["another running copy"],
+      first_input: "name Gussie ember\nevening\n",
+      second_input: "name Pip dusk\n",
+    )
   })
 }

@@ -3,6 +3,7 @@
 import file_details
 import io
 import system
+import tasks
 import ./snapshot
 
 pub type SaveFile {
@@ -25,10 +26,9 @@ pub fn SaveFile.create(name: Str, take contents: List<u8>) -> SaveFile {
   SaveFile { name, contents, file }
 }
 
-// Returns none if nothing has the name. Fails with `busy` if another copy has the file open.
-pub fn SaveFile.open(name: Str) -> SaveFile? {
+// Fails with `busy` if another copy has the file open.
+pub fn SaveFile.open(name: Str) -> SaveFile {
   path = path_of(name)
-  if not io.exists(path) { return none }
   file = io.open_to_write(path, create: false)
   if file.stat().kind != :file { fail file.error(:not_file) }  // A pipe's read might never end.
   file.lock(wait: 0s)
@@ -79,11 +79,7 @@ fn with_draft(
   finish: fn(io.File) fails io.Error,
 ) -> io.File {
   file_details.with_parent(path, (folder, name) => {
-    draft = match Disk.draft(folder.handle, system.raw_name_bytes(name), overwrite, none) {
-      :ok(handle) => io.File.of(handle, path.display())
-      :failed(reason) => fail io.error(path, reason)
-    }
-
+    draft = io.File.of(new_draft(folder, name, overwrite), path.display())
     {
       draft.lock(wait: 0s)
       draft.write_at(0, contents)
@@ -97,6 +93,23 @@ fn with_draft(
     draft
   })
 }
+
+// Another copy that tries to create a file of this name is in the way, until it finds that it
+// can't.
+fn new_draft(folder: io.Folder, name: Str, overwrite: system.Overwrite) -> system.OpenFile {
+  deadline = Clock.monotonic() + patience
+  loop {
+    match Disk.draft(folder.handle, system.raw_name_bytes(name), overwrite, none) {
+      :ok(handle) => return handle
+      :failed(reason) => {
+        can_wait = reason == :busy and Clock.monotonic() < deadline
+        if not can_wait or tasks.sleep(10ms) is not :woke { fail folder.error(name, reason) }
+      }
+    }
+  }
+}
+
+const patience = 30s
 
 // Gives a draft its name, in one step.
 fn publish(draft: io.File) {

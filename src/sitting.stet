@@ -25,22 +25,29 @@ pub fn Sitting.begin(name: Str?, seed: u64?, has_swatches: Bool) -> (Sitting, Li
 }
 
 fn begin_kept(name: Str, seed: u64?, has_swatches: Bool) -> (Sitting, List<Text>) {
-  if SaveFile.open(name) is some(file) {
-    saved = snapshot.decode(file.contents)
-      else fail Trouble { name, reason: "it isn't a whole saved game" }
-    if seed is some(given) and given != saved.seed {
-      fail Trouble { name, reason: "that game's seed is {saved.seed}, not {given}" }
-    }
-
-    file.rehearse()
-    game = Game.resume(saved, has_swatches)
-    opening = game.reopening()
-    return (Sitting { game, file }, opening)
+  game = new_game(seed, has_swatches)
+  file = SaveFile.create(
+    name,
+    snapshot.encode(game.snapshot()),
+  ) catch io.Error { reason: :exists, .. } {
+    return come_back(name, seed, has_swatches)
   }
 
-  game = new_game(seed, has_swatches)
-  file = SaveFile.create(name, snapshot.encode(game.snapshot()))
   opening = game.opening() + [""] + kept(name)
+  (Sitting { game, file }, opening)
+}
+
+fn come_back(name: Str, seed: u64?, has_swatches: Bool) -> (Sitting, List<Text>) {
+  file = SaveFile.open(name)
+  saved = snapshot.decode(file.contents)
+    else fail Trouble { name, reason: "it isn't a whole saved game" }
+  if seed is some(given) and given != saved.seed {
+    fail Trouble { name, reason: "that game's seed is {saved.seed}, not {given}" }
+  }
+
+  file.rehearse()
+  game = Game.resume(saved, has_swatches)
+  opening = game.reopening()
   (Sitting { game, file }, opening)
 }
 
