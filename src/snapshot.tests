@@ -66,3 +66,22 @@ test "a file that's cut short, added to or changed in any byte isn't a saved gam
 test "a good checksum doesn't make a saved game of something else" (body: List<u8>) {
   expect unseal(seal(body)) == body[..] and decode(seal(body)) is none
 }
+
+// The first release that could save wrote this, after the moves of `short_game`. Never remake it.
+const first_release: [u8] = embed "../test/day3.valley"
+
+test "a game that the first release saved still has its past" {
+  var game = Game.resume(decode(first_release) else panic("it's whole"), has_swatches: false)
+  opening = game.reopening()
+  expect opening.has("Welcome back. It is day 3.")
+    and opening.has("  Quill   purple     red  68  yellow   0  blue  99")
+    and opening.any(line => line.starts_with("Errand: the weaver wants Tuppy (sage). Have Edda"))
+    and opening.last() == "Dunn was puzzled by *zinc*, and waits to be shown."
+  expect game.reply("recall Edda dusk")
+    .has("  day 2   Quill   blue      20/1/96     \"You told me.\"")
+
+  entries = game.reply("dictionary")
+  expect entries.has("*eel-fox* (coined by Cora on day 2, for Otto)")
+    and entries.has("  Day 2: Dunn used it of Otto, and Cora wouldn't have it.")
+  expect game.snapshot().errands.done == 1 and game.snapshot().errands.tried == 1
+}
