@@ -9,7 +9,7 @@ pub data Sheep { name: SheepName, fleece: Color, hill: Hill }
 // Both lists are in the order of SheepName.
 pub type Flock { fleeces: List<Color>, hills: List<Hill> }
   claim @fleeces.size == SheepName.all.size and @hills.size == SheepName.all.size
-  claim every hill: Hill { @hills.count_of(hill) == 4 }
+  claim every hill in Hill.all { @hills.count(it => it == hill) == 4 }
 
 pub Flock is Bytes
 

@@ -32,6 +32,11 @@ pub fn Game.resume(take saved: Snapshot, has_swatches: Bool) -> Game {
   Game { seed, valley, errands, has_swatches }
 }
 
+pub proof fn a_snapshot_leaves_nothing_out(game: Game) {
+  require not game.is_over
+  claim identical(Game.resume(game.snapshot(), game.has_swatches), game)
+}
+
 pub fn Game.opening(self) -> List<Text> {
   var page = Page(@has_swatches)
   narrator.show_welcome(edit page, @seed, @valley.flock)
@@ -51,7 +56,7 @@ pub fn Game.reopening(self) -> List<Text> {
   page.lines
 }
 
-pub fn Game.reply(edit self, line: [u8]) -> List<Text> {
+pub fn Game.reply(edit self, line: [u8]) -> List<Text> uses nothing {
   var page = Page(@has_swatches)
   parsed = command.parse(line) catch mistake {
     page.say(mistake.message)

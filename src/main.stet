@@ -2,6 +2,7 @@ must only panic explicitly
 
 import cli
 import io
+import ./save_file { SaveFile }
 import ./sitting { Sitting, Trouble }
 
 // Invent color words with hill shepherds. Type help in the game for its commands.
@@ -14,6 +15,15 @@ data Options {
 type Swatches = auto | always | off
 
 Options is cli.Cli { color as "--color", save as "--save FILE" }
+
+// Nothing else changes a file.
+claim never uses files except [
+  files.read,
+  SaveFile.create,
+  SaveFile.open,
+  SaveFile.rehearse,
+  SaveFile.write,
+]
 
 fn main() -> u8 {
   options = cli.read<Options>("shepherds") catch e { return cli.report(e) }

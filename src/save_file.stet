@@ -14,6 +14,9 @@ pub type SaveFile {
 
 // Fails with `exists` if anything has the name.
 pub fn SaveFile.create(name: Str, take contents: List<u8>) -> SaveFile {
+  claim if succeeds { result.contents == contents }
+  claim before new_draft(_, _, overwrite) { overwrite == :nothing }
+
   path = path_of(name)
   if io.exists(path) { fail io.error(path, :exists) }
   file = with_draft(path, :nothing, contents, draft => publish(draft))
@@ -44,6 +47,8 @@ pub fn SaveFile.open(name: Str) -> SaveFile {
 
 // Takes the steps of a `write` short of the last, so it fails if that would, and changes nothing.
 pub fn SaveFile.rehearse(self) {
+  claim Disk.publish never called
+
   path = file_details.resolve_link(path_of(@name))
   _ = with_draft(path, :writable, @contents, draft => discard(draft))
 }
@@ -51,6 +56,16 @@ pub fn SaveFile.rehearse(self) {
 // The contents are on the disk when this returns. Fails with `changed` or `missing` if the name no
 // longer leads to what this game left there.
 pub fn SaveFile.write(edit self, take contents: List<u8>) {
+  claim if succeeds { @contents == contents }
+  claim if succeeds and contents != old @contents {
+    Disk.publish returned :done and io.sync_parent returned _
+  }
+
+  claim before Disk.publish(_, _, _) { io.File.lock returned _ and io.File.sync returned _ }
+  claim before Disk.publish(_, _, _) {
+    is_at returned true and any io.File.read_all(_, _) returned found { found == old @contents }
+  }
+
   if contents == @contents { return }
   path = file_details.resolve_link(path_of(@name))
   file = with_draft(path, :writable, contents, draft => {
@@ -94,9 +109,10 @@ fn with_draft(
   })
 }
 
-// Another copy that tries to create a file of this name is in the way, until it finds that it
-// can't.
+// It waits out any other copy that's trying to create a file of this name.
 fn new_draft(folder: io.Folder, name: Str, overwrite: system.Overwrite) -> system.OpenFile {
+  claim before Disk.draft(_, _, asked, _) { asked == overwrite }
+
   deadline = Clock.monotonic() + patience
   loop {
     match Disk.draft(folder.handle, system.raw_name_bytes(name), overwrite, none) {

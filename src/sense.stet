@@ -41,9 +41,12 @@ pub type Sense {
 }
   claim 1 <= @examples.size <= memory and @counterexamples.size <= memory
 
-  // A refused example is kept only while there's none of another shade.
+  // A refused example is kept only while there's none of another shade. A saved game is tested
+  // for this as it's read, so it can't be worded with `is_refused`, which never runs.
+  // allow(slow-guard): the claim above holds each list to six.
   claim every right in @examples {
-    not is_refused(self, right.fleece) or every other in @examples { other.fleece == right.fleece }
+    every wrong in @counterexamples { wrong.fleece != right.fleece }
+      or every other in @examples { other.fleece == right.fleece }
   }
 
   // A no is never outlived by the yes that it overrode. Only a new example can take it back.

@@ -13,6 +13,8 @@ pub data Trouble { name: Text, reason: Text }
 
 // Returns the sitting and the lines that it opens with. If `name` is given, the game is kept there.
 pub fn Sitting.begin(name: Str?, seed: u64?, has_swatches: Bool) -> (Sitting, List<Text>) {
+  claim if succeeds { (result.0.file is none) == (name is none) }
+
   if name is some(given) {
     return begin_kept(given, seed, has_swatches) catch io.Error(failure) {
       fail Trouble { name: given, reason: explain(failure) }
@@ -26,10 +28,8 @@ pub fn Sitting.begin(name: Str?, seed: u64?, has_swatches: Bool) -> (Sitting, Li
 
 fn begin_kept(name: Str, seed: u64?, has_swatches: Bool) -> (Sitting, List<Text>) {
   game = new_game(seed, has_swatches)
-  file = SaveFile.create(
-    name,
-    snapshot.encode(game.snapshot()),
-  ) catch io.Error { reason: :exists, .. } {
+  contents = snapshot.encode(game.snapshot())
+  file = SaveFile.create(name, contents) catch io.Error { reason: :exists, .. } {
     return come_back(name, seed, has_swatches)
   }
 
@@ -57,6 +57,12 @@ fn new_game(seed: u64?, has_swatches: Bool) -> Game {
 
 // A move's reply is only given once the move is in the file.
 pub fn Sitting.reply(edit self, line: [u8]) -> List<Text> {
+  claim if succeeds {
+    @is_up_to_date() or (identical(@game, old @game) and @file?.contents == old @file?.contents)
+  }
+
+  claim if old @file is not none { @file is not none }
+
   if command.file_to_save(line) is some(name) {
     if @file is some(file) and (name.is_empty() or name == file.name) { return kept(file.name) }
     if not name.is_empty() { return @save_as(name) }
@@ -70,6 +76,11 @@ pub fn Sitting.reply(edit self, line: [u8]) -> List<Text> {
   }
 
   reply
+}
+
+spec fn Sitting.is_up_to_date(self) -> Bool {
+  file = @file else return true
+  snapshot.is_file_of(file.contents, @game.snapshot())
 }
 
 fn Sitting.save_as(edit self, name: Str) -> List<Text> {
