@@ -276,6 +276,17 @@ test "a game is open in one copy at a time, and is free once it's left or killed
   })
 }
 
+test "a start outlasts a copy that's just dying" with scenarios {
+  with_program(() => {
+    dying = start_command("--save valley")
+    _ = say(dying, "evening")
+    next = start_command("--save valley")
+    _ = tasks.sleep(50ms)
+    dying.signal(:kill)
+    expect becomes_true(1s, () => next.stdout().contains("Welcome back. It is day 2."))
+  })
+}
+
 test "a link leads to its game, and stays a link" with scenarios {
   with_program(() => {
     main_host().run_function(() => file_details.make_symlink("valley", at: "link"))

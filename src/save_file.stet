@@ -34,7 +34,7 @@ pub fn SaveFile.open(name: Str) -> SaveFile {
   path = path_of(name)
   file = io.open_to_write(path, create: false)
   if file.stat().kind != :file { fail file.error(:not_file) }  // A pipe's read might never end.
-  file.lock(wait: 0s)
+  file.lock(wait: 150ms)  // A copy that has just been killed takes a moment to let go.
 
   // The lock is also free if another copy has just moved on to its next version.
   if not is_at(file, path) { fail file.error(:busy) }

@@ -23,6 +23,6 @@ is_refused valley "another running copy"
 is_refused link "another running copy"
 
 kill -9 $game
-wait $game || true
 "$PROGRAM" --save valley < /dev/null > out
 grep -q '^Welcome back. It is day 2.$' out
+wait $game || true
