@@ -12,7 +12,8 @@ teach their neighbors at the evening gate, until the hills no longer agree on wh
 
 It reads and prints whole lines. The same seed and commands give the same game, and without `--seed`
 it picks one. A terminal gets 24-bit swatches unless NO_COLOR is set, and `--color always` or
-`--color off` overrides that. Nothing is saved, but the dictionary is printed when you leave.
+`--color off` overrides that. The dictionary is printed when you leave, and nothing is saved unless
+you ask (see "Keeping a game").
 
 Here `>` marks what you type. Three numbers are a color's red, yellow and blue dye, from 0 to 100.
 
@@ -61,12 +62,47 @@ Here `>` marks what you type. Three numbers are a color's red, yellow and blue d
 | `bump SHEEP SHEEP` | Mixes two fleeces. |
 | `evening` | Ends the day. The shepherds talk, the sheep get into trouble, and the weaver may set an errand. |
 | `dictionary [WORD]` | Shows who uses each word, what it means on each hill, and its disputes and mix-ups. Two shepherds of a hill who disagree get a row each. |
+| `save FILE` | Keeps this game in a new file, to come back to it. |
 | `help`, `quit` | |
 
 Two spellings are one word only if they're alike in lower case. So WEISS isn't weiß, IŞIK isn't ışık,
 and an invisible mark makes a second word that looks like the first. A word that needs a Persian
 non-joiner or a Tibetan syllable dot is refused. The dictionary is in Unicode's order, and not any
 one language's, so écru is listed after zinc.
+
+## Keeping a game
+
+`save FILE` keeps the game in a new file, and each later move is on the disk before you see its reply.
+FILE is the rest of the line, and no shell reads it, so quotes and `~` are part of the name. Saving
+under another name carries on there, and leaves the old file as it was, to be played another way.
+
+    tmp/main --save valley
+
+This goes on with the game in valley, with its errand and any waiting fetch, or starts a new one there
+if there's no such file. `--color` isn't saved. A start is refused if `--seed` isn't the game's, the
+file isn't a whole saved game, it can't be read or written, or it's open in another copy. Then, and
+when a later move can't be written, the file's name and the reason go to standard error, and the exit
+code is 1.
+
+### The file
+
+It holds the game as it stands, and not the moves that led there, so new rules only affect its future.
+
+| Bytes | What they hold |
+|-|-|
+| 41 | `Shepherds' Words for Color: a saved game` and a line feed |
+| 8 | The size of the body, least significant byte first |
+| that many | The body, which is a `Snapshot` (src/snapshot.stet) in Stet's binary format (`stet doc BYTES`) |
+| 4 | The CRC-32 of all that comes before, least significant byte first |
+
+The body has the seed, the day, the flock, each shepherd's memories, the dictionary's origins and
+incidents, any waiting fetch, the errand and tally, and the state of both random generators. saved/
+records its types, so that no later build compiles unless it can read them.
+
+Each move writes a hidden draft beside the file, and renames it over the file. A kill may leave a draft
+behind until the game is next opened, and a hard link to the file keeps the game as it was. A running
+game holds an flock on its file. It checks that the file is still as it left it just before each
+rename, so it can only miss another program's change that comes in the instant between the two.
 
 ## How a shepherd understands a word
 
@@ -133,6 +169,16 @@ lookups, such as `Flock.sheep` and `Remark.coinage`, which should be read as par
   more, and changes no other sheep. Only bumps and nights change the flock.
 - Each hill always has four sheep, and a night's events can't panic. Which ones happen is only tested.
 
+**Keeping a game**
+- What's written is a snapshot of the whole game, with the size and checksum above. A game that's
+  resumed from its snapshot is that same game, and a reply depends on nothing but the game and the
+  line. That the body reads back as the snapshot that it was written from is only tested.
+- A saved game that's cut short, or has any one byte changed, is never read as a game.
+- A kept game stays kept. A line that changes it has a reply only once its snapshot has been handed to
+  the file. A new version is renamed into place only after a lock and a sync, and after the old one
+  was read and found unchanged, and then its name is synced. A new file's draft may replace nothing.
+  That these steps are taken on the right files, and are enough in a crash or a race, is only tested.
+
 Every index, sum and precondition in src/ is proved safe, except that the counts of days and errands
 are checked for overflow at run time. The `panic` calls are checked at run time too, though those
 about a hill's four sheep and an entry's origin are proved unreachable. The libraries' own run-time
@@ -147,6 +193,11 @@ src/audit.tests plays generated games and long seasons, and checks from the prin
 - that a sheep shown to a puzzled shepherd goes to that shepherd
 - that the dictionary's rows and disputes match what the shepherds say they know and recall
 - that a bump conserves the dye that `flock` shows.
+
+src/snapshot.tests leaves and reopens generated games after every line, and compares each reply with an
+unbroken game's. It also opens a file from the first release that could save. src/main.tests runs the
+program on a simulated disk, with kills, power cuts, disk faults and several copies at once, and covers
+each refusal. Scripts in test/ try real locks and kills, and time a game of 500 days and 50 words.
 
 Other tests cover when words are stretched, coined and accepted, how sure a shepherd sounds, which
 lesson is chosen, the night's events, incidents, errands and commands.
