@@ -1,12 +1,7 @@
 # Notes
 
 ## Open questions
-SPEC.md is a short brief. These are the readings that were chosen.
-- **What is "a word"?** A color word. The rest of a shepherd's speech is plain English that names no color. The narrator does name colors, for the player's eyes only.
-- **When does a shepherd "use" a word?** From the moment that they are shown a sheep for it, or coin it. Being asked for a strange word teaches them nothing, and they don't repeat it.
-- **Is a sheep "closest" if the shepherd has learned that its shade is wrong?** No. It comes after every sheep that isn't ruled out.
-- **Is a kept game's file still "its own" once something else has moved, removed, replaced or changed it?** No. The next move can't be written, so the game stops there. Until that move, `save` under a new name still rescues it.
-- **Is the comma in `save, valley` part of FILE?** Yes. FILE is all that follows the word `save`, trimmed, so this names ", valley".
+None.
 
 ## Rules that must always hold
 1. A shepherd never uses a word that they haven't heard or coined.
@@ -22,11 +17,14 @@ SPEC.md is a short brief. These are the readings that were chosen.
 11. A file holds the game as it stands, and not the moves that led there, so a later change to the rules doesn't rewrite its past.
 
 ## Other rules
+- "A word" means a color word. The rest of a shepherd's speech is plain English that names no color. The narrator does name colors, for the player's eyes only.
 - Commands and names ignore case, apart from a file's name. A word is letters in any script, which single hyphens or apostrophes may join. Typographic ones, as in d’or, count as the plain ones.
 - Two spellings are one word if they're alike in lower case, and the dictionary is in Unicode's order. README.md gives the limits of both.
 - A mistaken line gets a hint and changes nothing. A blank line gets no reply, and the end of the input counts as `quit`.
 - Shepherds start with no color words, and never forget a word.
+- A shepherd "uses" a word from the moment that they are shown a sheep for it, or coin it. Being asked for a strange word teaches them nothing, and they don't repeat it.
 - A word applies as far from its heart as its furthest example, and at least 20. Distance is a straight line through the three dyes. It is rounded down before it meets a limit such as this one, so 20.9 is no dispute, but not when sheep or rows are compared. Averages are rounded down.
+- A sheep whose shade the shepherd has ruled out isn't "closest". It comes after every sheep that isn't ruled out.
 - If two sheep fit a word equally, the first in the alphabet is fetched.
 - A yes or a no has to come before the next `name`, `tell`, `describe`, `bump`, `evening` or `ask all`. A `recall` leaves it waiting, even for a word that the shepherd doesn't know.
 - If the sheep that was meant has exactly the fleece of the one that was brought, neither is refused.
@@ -44,7 +42,9 @@ SPEC.md is a short brief. These are the readings that were chosen.
 - An entry's dated incidents are history, so they can name shepherds who don't use the word. The whole dictionary shows the last two for each word, and a repeated incident only once.
 - Asking for a word doesn't coin it, so a puzzlement may be dated before the coinage.
 - An errand is set only for a shepherd with two or more words, one of which fetches the sheep that morning. The first request to them decides it, even by `ask all`. Naming or describing the sheep in their sight calls it off.
+- FILE is all that follows the word `save`, trimmed, so `save, valley` names ", valley".
 - `save` knows the game's own file only by the name that I gave it in this sitting. Any other spelling, such as ./valley for valley, is "already there", and so is a folder or a link that leads nowhere.
+- A kept game's file is no longer "its own" once something else has moved, removed, replaced or changed it. The next move can't be written, so the game stops there. Until that move, `save` under a new name still rescues it.
 - `--save` follows a link to a saved game, and the link stays. One that leads nowhere is refused.
 - A file "can't be written" if it's read-only, or if its folder is.
 - A line that changes nothing, such as a look, a mistake or `quit`, isn't written.
