@@ -1,7 +1,10 @@
 # Notes
 
 ## Open questions
-None.
+- **What if `respell` would give two words one spelling?** The ticket doesn't say. It's refused, after the ticket's three mistakes, and nothing changes. Merged words couldn't each keep their users, memories and origin, and a shepherd who knew both could lose a correction (rule 5). It's refused even if no one shepherd knows both.
+  - If NEW is in use, or a compound's new spelling is: `*frost-ember* is already in use. Choose another spelling.`
+  - If two compounds would meet: `*ember-embr* and *embr-ember* would both be *ember-ember*. Choose another spelling.`
+  - Only the first clash is given, in the order that the respelled words would have been listed.
 
 ## Rules that must always hold
 1. A shepherd never uses a word that they haven't heard or coined.
@@ -15,18 +18,20 @@ None.
 9. However the program stops, its file opens with every move whose reply I saw, and never half a move.
 10. A game never overwrites any file but its own, and a game that isn't kept writes nothing.
 11. A file holds the game as it stands, and not the moves that led there, so a later change to the rules doesn't rewrite its past.
+12. Respelling changes no fleece, and uses up no time or luck.
+13. Once a word is respelled, no shepherd knows it by its old spelling until that's coined again.
 
 ## Other rules
 - "A word" means a color word. The rest of a shepherd's speech is plain English that names no color. The narrator does name colors, for the player's eyes only.
 - Commands and names ignore case, apart from a file's name. A word is letters in any script, which single hyphens or apostrophes may join. Typographic ones, as in d’or, count as the plain ones.
 - Two spellings are one word if they're alike in lower case, and the dictionary is in Unicode's order. README.md gives the limits of both.
 - A mistaken line gets a hint and changes nothing. A blank line gets no reply, and the end of the input counts as `quit`.
-- Shepherds start with no color words, and never forget a word.
+- Shepherds start with no color words, and never forget a word, though its spelling may change.
 - A shepherd "uses" a word from the moment that they are shown a sheep for it, or coin it. Being asked for a strange word teaches them nothing, and they don't repeat it.
 - A word applies as far from its heart as its furthest example, and at least 20. Distance is a straight line through the three dyes. It is rounded down before it meets a limit such as this one, so 20.9 is no dispute, but not when sheep or rows are compared. Averages are rounded down.
 - A sheep whose shade the shepherd has ruled out isn't "closest". It comes after every sheep that isn't ruled out.
 - If two sheep fit a word equally, the first in the alphabet is fetched.
-- A yes or a no has to come before the next `name`, `tell`, `describe`, `bump`, `evening` or `ask all`. A `recall` leaves it waiting, even for a word that the shepherd doesn't know.
+- A yes or a no has to come before the next `name`, `tell`, `describe`, `bump`, `evening`, `respell` or `ask all`. A `recall` leaves it waiting, even for a word that the shepherd doesn't know.
 - If the sheep that was meant has exactly the fleece of the one that was brought, neither is refused.
 - The latest yes or no about a shade overrides any earlier one.
 - Each shepherd has their own limit on how far they stretch a word. Past it they describe a sheep by a compound with a prefix from their hill, such as frost-ember, or have no word.
@@ -41,6 +46,10 @@ None.
 - The disputes between hills come next. Two hills dispute a word when every row of one is 21 or more from every row of the other. The later hill is compared with the earlier by their nearest two rows, by exact distance. A tie goes to the earlier hill's first row, and then to the later hill's.
 - An entry's dated incidents are history, so they can name shepherds who don't use the word. The whole dictionary shows the last two for each word, and a repeated incident only once.
 - Asking for a word doesn't coin it, so a puzzlement may be dated before the coinage.
+- `respell OLD NEW` lists OLD first, and then its compounds in the dictionary's order of their old spellings. A part is what lies between hyphens, so a hill's prefix follows too if I've made a word of it, though that hill goes on coining with the old prefix.
+- A respelled word keeps its place among each shepherd's words, and the errand stands.
+- Only words in use are respelled. A puzzlement over a compound that nobody uses stays under the spelling that I asked for.
+- Once OLD and NEW have been read as words, `respell` gives the first of these mistakes that applies: either has a hyphen, nobody uses OLD by itself, or they're the same word.
 - An errand is set only for a shepherd with two or more words, one of which fetches the sheep that morning. The first request to them decides it, even by `ask all`. Naming or describing the sheep in their sight calls it off.
 - FILE is all that follows the word `save`, trimmed, so `save, valley` names ", valley".
 - `save` knows the game's own file only by the name that I gave it in this sitting. Any other spelling, such as ./valley for valley, is "already there", and so is a folder or a link that leads nowhere.
