@@ -16,6 +16,7 @@ pub type Command =
   | bump(SheepName, SheepName)
   | evening
   | dictionary(Word?)
+  | respell(from: Word, to: Word)
   | help
   | quit
 
@@ -34,6 +35,7 @@ table Verb   | usage: Str                 | purpose: Str {
   bump       | "bump SHEEP SHEEP"         | "nudge two sheep together"
   evening    | "evening"                  | "end the day, and listen at the gates"
   dictionary | "dictionary [WORD]"        | "read the dialect dictionary, or one entry"
+  respell    | "respell OLD NEW"          | "mend a word's spelling, and its compounds"
   save       | "save FILE"                | "keep this game, to come back to it"
   help       | "help"                     | "show this list"
   quit       | "quit"                     | "go home"
@@ -78,6 +80,7 @@ pub fn parse(line: [u8]) -> Command? {
     (:evening, []) => :evening
     (:dictionary, []) => :dictionary(none)
     (:dictionary, [said]) => :dictionary(word_from(said))
+    (:respell, [from, to]) => :respell(word_from(from), word_from(to))
     (:help, _) => :help
     (:quit, []) => :quit
     else => fail misuse(verb)

@@ -9,6 +9,8 @@ expect parse("ask ada for") fails Mistake { message: "Say it like this: ask SHEP
 expect parse("bump hob") fails Mistake { message: "Say it like this: bump SHEEP SHEEP" }
 expect parse("bump hob hob") fails Mistake { message: "It takes two sheep to bump." }
 expect parse("bump hob dolly") fails Mistake { .. }
+expect parse("RESPELL *Embr*, D’or") == :respell("embr", "d'or")
+expect parse(each("respell embr 42", "respell embr- ember")) fails Mistake { .. }
 expect parse("shear hob") fails Mistake { .. }
 expect parse([0xff]) fails Mistake { message: "That line isn't UTF-8 text." }
 

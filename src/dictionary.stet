@@ -39,7 +39,7 @@ pub fn compile(shepherds: [Shepherd]) -> List<Entry> {
   words_in_use(shepherds).map(word => look_up(shepherds, word))
 }
 
-fn words_in_use(shepherds: [Shepherd]) -> List<Word> {
+pub fn words_in_use(shepherds: [Shepherd]) -> List<Word> {
   claim every word in result {
     any shepherd in shepherds { shepherd.knows(word) }
   }

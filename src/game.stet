@@ -102,6 +102,7 @@ fn Game.play(edit self, order: Command, edit page: Page) {
     :evening => @pass_night(edit page)
     :dictionary(none) => printer.show_dictionary(edit page, @valley)
     :dictionary(some(word)) => printer.show_word(edit page, @valley, word)
+    :respell(from, to) => @respell(from, to, edit page)
     :help => for line in command.help_lines() { page.line(line) }
     :quit => {
       printer.show_dictionary(edit page, @valley)
@@ -143,6 +144,14 @@ fn Game.describe(edit self, sheep: SheepName, edit page: Page) {
 
   outcome = @errands.see_pointing(ShepherdName.all, sheep)
   narrator.show_outcome(edit page, outcome, @errands)
+}
+
+fn Game.respell(edit self, from: Word, to: Word, edit page: Page) {
+  respelling = @valley.respell(from, to) catch objection {
+    return printer.show_objection(edit page, objection)
+  }
+
+  printer.show_respelling(edit page, respelling)
 }
 
 fn Game.pass_night(edit self, edit page: Page) {

@@ -259,6 +259,10 @@ test "a mistake or a look changes nothing, even while a yes or a no is awaited" 
       "no dolly",
       "name hob 42",
       "bump hob hob",
+      "respell ember red-hot",
+      "respell zinc tin",
+      "respell ember ember",
+      "respell ember dusk",
       "help",
       "flock",
       "recall ada ember",
@@ -273,7 +277,7 @@ test "a mistake or a look changes nothing, even while a yes or a no is awaited" 
 test "help lists every command" {
   verbs = last_reply(["help"]).lines().filter_map(line => line.words().first())
   expect verbs.join(" ")
-    == "flock name tell ask yes no describe recall bump evening dictionary save help quit"
+    == "flock name tell ask yes no describe recall bump evening dictionary respell save help quit"
 }
 
 test "the opening gives the seed, and the player goes home with the dictionary" {
@@ -310,4 +314,151 @@ test "the morning tells of just the sheep that changed hills, and where they wen
       expect story.replace(" strays", "").contains("{sheep.name.title} to {sheep.hill.title}")
     }
   }
+}
+
+test "a respelled word takes its compounds along, and keeps its place and its memories" {
+  var lines: List<Str> = ["name Gussie embr", "name Pip dusk", "name Lark butter"]
+  lines.grow_by(5, "evening")
+  flock = last_reply(lines + ["flock"])
+  lines.push("respell embr ember")
+  expect last_reply(lines) == """
+    *embr* is now spelled *ember*.
+    *butter-embr* is now spelled *butter-ember*.
+    *frost-embr* is now spelled *frost-ember*.
+    """
+  expect last_reply(lines + ["recall Dunn"]) == """
+    Dunn thinks. "I know *butter*, *butter-ember*, *dusk*, *mud-butter*, *ember*,
+      *peat-dusk*."
+    """
+  expect last_reply(lines + ["recall Ada ember"]) == """
+    Ada thinks back. "These were *ember*, as they looked then."
+      day 1   Gussie  red       95/10/5     "You told me."
+    "And these were not."
+      day 1   Juno    pink      45/0/10     "I judged that myself."
+    So Ada pictures red (95/10/5).
+    """
+  expect flock.contains("Errand:") and last_reply(lines + ["flock"]) == flock
+}
+
+test "only whole parts are respelled, and the dictionary sorts by the new spelling" {
+  lines = [
+    "name Gussie embr",
+    "name Hob embry",
+    "name Juno d'embr",
+    "name Pip embr-embr",
+    "tell Cora Otto old-embr-ash",
+    "name Nib dusk",
+    "RESPELL *Embr* Écru",
+  ]
+  expect last_reply(lines) == """
+    *embr* is now spelled *écru*.
+    *embr-embr* is now spelled *écru-écru*.
+    *old-embr-ash* is now spelled *old-écru-ash*.
+    """
+  expect last_reply(lines + ["recall Ada"]) == "Ada thinks. \"I know *écru*, *embry*, *d'embr*.\""
+  expect last_reply(lines + ["dictionary"]).lines().filter(line => line.starts_with("*")) == [
+    "*d'embr* (coined by you on day 1, for Juno)",
+    "*dusk* (coined by you on day 1, for Nib)",
+    "*embry* (coined by you on day 1, for Hob)",
+    "*old-écru-ash* (coined by you on day 1, for Otto)",
+    "*écru* (coined by you on day 1, for Gussie)",
+    "*écru-écru* (coined by you on day 1, for Pip)",
+  ]
+}
+
+test "a word's history moves to its new spelling, and the old one can be coined afresh" {
+  lines = [
+    "name Gussie embr",
+    "describe Juno",
+    "ask Ada for ember",
+    "ask Bram for frost-ember",
+    "ask Dunn for embr",
+    "ask Bram for embr",
+    "no Otto",
+    "respell embr ember",
+  ]
+  expect last_reply(lines + ["ask Bram for ember"])
+    == "Bram brings Otto (vermilion). \"As *ember* as the day is long.\""
+  expect last_reply(lines + ["dictionary embr"]) == "No shepherd uses *embr*."
+  expect last_reply(lines + ["ask Ada for embr", "no Pip", "dictionary"]) == """
+    A DICTIONARY OF THE HILL DIALECT, day 1
+
+    *ember* (coined by you on day 1, for Gussie)
+      High Fell  red       95/10/5     used by Ada
+      High Fell  vermilion 85/55/15    used by Bram
+      Disputed: Bram has it yellower than Ada.
+      Day 1: It puzzled Dunn.
+      Day 1: Bram brought Gussie, but you meant Otto.
+
+    *embr* (coined by you on day 1, for Pip)
+      High Fell  blue      5/5/95      used by Ada
+      Day 1: It puzzled Ada.
+
+    *frost-ember* (coined by Ada on day 1, for Juno)
+      High Fell  pink      45/0/10     used by Ada and Bram
+    """
+}
+
+test "a puzzlement over a compound that nobody uses stays as it was spelled" {
+  lines = [
+    "name gussie embr",
+    "ask ada for mud-embr",
+    "ask bram for mud-ember",
+    "respell embr ember",
+    "name pip mud-embr",
+    "name pip mud-ember",
+  ]
+  (word, who) = each(("mud-embr", "Ada"), ("mud-ember", "Bram"))
+  expect last_reply(lines + ["dictionary {word}"]).lines()[2..] == ["  Day 1: It puzzled {who}."]
+}
+
+test "a respelling ends the wait for a yes or a no, and a mistaken one doesn't" {
+  lines = ["name Gussie ember", "describe Juno", "ask Ada for ember"]
+  for (line, hint) in [
+    ("respell", "Say it like this: respell OLD NEW"),
+    ("respell ember", "Say it like this: respell OLD NEW"),
+    ("respell frost-ember rose", "Respell one part at a time, with no hyphens."),
+    ("respell zinc red\u{2011}hot", "Respell one part at a time, with no hyphens."),
+    ("respell frost rime", "No shepherd uses *frost*."),
+    ("respell zinc zinc", "No shepherd uses *zinc*."),
+    ("respell ember EMBER", "*ember* is spelled that way already."),
+  ] {
+    expect last_reply(lines + [line]) == hint
+    expect last_reply(lines + [line, "yes"]) == "Ada nods. \"Gussie is *ember*. I'll remember.\""
+  }
+
+  expect last_reply(lines + ["respell ember coal", "no"]).starts_with("Nobody is waiting")
+}
+
+test "a respelling that would make two words one is refused, even if nobody knows both" {
+  (one, other, hint) = each(
+    ("ember", "dusk", "*ember* is already in use. Choose another spelling."),
+    ("ash-embr", "ash-ember", "*ash-ember* is already in use. Choose another spelling."),
+    (
+      "embr-ember",
+      "ember-embr",
+      "*ember-embr* and *embr-ember* would both be *ember-ember*. Choose another\n  spelling.",
+    ),
+  )
+  var game = Game(seed: 1, has_swatches: false)
+  for line in ["name gussie embr", "name lark {one}", "name pip {other}", "ask ada for embr"] {
+    _ = game.reply(line)
+  }
+
+  before = snapshot.encode(game.snapshot())
+  expect game.reply("respell embr ember").join("\n") == hint
+  expect snapshot.encode(game.snapshot()) == before
+}
+
+test "a hill's prefix follows a word that's spelled like it, and the lines wrap" {
+  expect last_reply([
+    "name gussie ember",
+    "describe juno",
+    "name pip frost",
+    "respell frost llanfairpwllgwyngyllgogerychwyrndrobwllllantysilio",
+  ]) == """
+    *frost* is now spelled *llanfairpwllgwyngyllgogerychwyrndrobwllllantysilio*.
+    *frost-ember* is now spelled
+      *llanfairpwllgwyngyllgogerychwyrndrobwllllantysilio-ember*.
+    """
 }

@@ -77,8 +77,12 @@ test "save takes only a free name, and leaves a yes or a no waiting" with scenar
   with_program(() => {
     write_file("notes.txt", "ember is red\n")
     process = start_command("--seed 1")
-    expect say(process, "help")
-      .contains("entry\n  save FILE                   keep this game, to come back to it\n  help")
+    expect say(process, "help").contains("""
+      entry
+        respell OLD NEW             mend a word's spelling, and its compounds
+        save FILE                   keep this game, to come back to it
+        help
+      """)
     for line in ["name Gussie ember", "ask Ada for ember"] { _ = say(process, line) }
     expect say(process, "save") == "Say it like this: save FILE"
     expect say(process, "save notes.txt") == "notes.txt is already there. Choose another name."

@@ -1,6 +1,7 @@
 // The player's field notes, which give the dictionary its histories. No shepherd reads them.
 import bytes { Bytes }
 import ./hills { SheepName, ShepherdName }
+import ./respelling { Respelling }
 import ./word { Word }
 
 // The first use of a word. It has no coiner if it was the player's.
@@ -35,6 +36,19 @@ pub fn Notebook.note_incident(edit self, word: Word, incident: Incident) {
   edit incidents = @incidents.get_or_insert(word, [])
   incidents.retain(it => it.shepherd != incident.shepherd or it.muddle != incident.muddle)
   incidents.push(incident)
+}
+
+// Each history moves to its word's new spelling, in place of any puzzlements over that.
+pub fn Notebook.respell(edit self, respelling: Respelling) {
+  for word, spelling in respelling.changes {
+    move_entry(edit @origins, word, spelling)
+    move_entry(edit @incidents, word, spelling)
+  }
+}
+
+fn move_entry<V>(edit notes: Map<Word, V>, from: Word, to: Word) {
+  _ = notes.swap_remove(to)
+  if notes.swap_remove(from) is some(note) { notes[to] = note }
 }
 
 pub fn Notebook.origin(self, word: Word) -> Origin? { @origins.get(word) }

@@ -1,8 +1,9 @@
-// Sets the dictionary in type.
+// Sets the dictionary in type, and the corrections to its spelling.
 import ./dictionary { Dialect, Entry, lists_exactly_its_users }
 import ./notebook { Incident, Origin }
 import ./page { Page, listed }
 import ./palette
+import ./respelling { Objection, Respelling }
 import ./speech { starred }
 import ./valley { Valley }
 import ./word { Word }
@@ -22,10 +23,12 @@ pub fn show_dictionary(edit page: Page, valley: Valley) {
 
 pub fn show_word(edit page: Page, valley: Valley, word: Word) {
   entry = dictionary.look_up(valley.shepherds, word)
-  if entry.usages.is_empty() { return page.say("No shepherd uses {starred(word)}.") }
+  if entry.usages.is_empty() { return page.say(unused(word)) }
 
   show_entry(edit page, valley, entry, max_incidents: none)
 }
+
+fn unused(word: Word) -> Text { "No shepherd uses {starred(word)}." }
 
 fn show_entry(edit page: Page, valley: Valley, entry: Entry, max_incidents: Size?) {
   proved require valley.notebook.origin(entry.word) is not none
@@ -76,4 +79,20 @@ fn anecdote(incident: Incident) -> Text {
     :quarreled(teacher, sheep) =>
       "{teacher.title} used it of {sheep.title}, and {who} wouldn't have it."
   }
+}
+
+pub fn show_respelling(edit page: Page, respelling: Respelling) {
+  for word, spelling in respelling.changes {
+    page.say("{starred(word)} is now spelled {starred(spelling)}.")
+  }
+}
+
+pub fn show_objection(edit page: Page, objection: Objection) {
+  page.say(match objection {
+    :hyphenated => "Respell one part at a time, with no hyphens."
+    :unused(word) => unused(word)
+    :unchanged(word) => "{starred(word)} is spelled that way already."
+    :taken(spelling) => "{starred(spelling)} is already in use. Choose another spelling."
+    :merged(one, other, spelling) => "{starred(one)} and {starred(other)} would both be {starred(spelling)}. Choose another spelling."
+  })
 }

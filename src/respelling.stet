@@ -31,6 +31,8 @@ pub fn Respelling.plan(in_use: [Word], from: Word, to: Word) -> Respelling {
   Respelling { changes }
 }
 
+pub fn Respelling.spelling_of(self, word: Word) -> Word { @changes.get(word) else word }
+
 fn respelled(word: Word, from: Word, to: Word) -> Word {
   word.split('-').map(part => if part == from { to[..] } else { part }).join("-")
 }

@@ -3,6 +3,7 @@ import bytes { Bytes }
 import ./flock { Flock, Sheep }
 import ./hills { SheepName, ShepherdName }
 import ./judgment { Remark, calls_it, is_parent, is_sayable, judge }
+import ./respelling { Respelling }
 import ./sense {
   Example, Sense, fits_at_least_as_well, is_admitted, is_narrowed, is_refused, sighting,
 }
@@ -120,6 +121,11 @@ pub fn Shepherd.narrow(edit self, word: Word, counterexample: Example) {
 
   edit sense = @senses.get(word) else panic("the word is known")
   sense.refuse(counterexample)
+}
+
+// The words stay in their order, which breaks ties and decides what a random draw picks.
+pub fn Shepherd.respell(edit self, respelling: Respelling) {
+  @senses = Map.of(@senses.entry_list(), it => (respelling.spelling_of(it.key), it.value))
 }
 
 // What becomes of a word that's tied to a sheep. It's none before if the word is new.

@@ -2,12 +2,14 @@
 import bytes { Bytes }
 import random
 import ./color { Color, is_blend }
+import ./dictionary { words_in_use }
 import ./flock { Change, Flock, Sheep }
 import ./gate { Offer, Response, gates }
 import ./hills { SheepName, ShepherdName }
 import ./judgment { Remark, is_sayable }
 import ./night { Happening }
 import ./notebook { Incident, Muddle, Notebook, Origin }
+import ./respelling { Respelling }
 import ./rules {
   can_offer, changes_only, has_coined, has_heard_no, has_refused, has_shown, has_talked,
   is_fair_description, is_fair_exchange, knows, learns_only_from_sight, meaning, refused_sheep,
@@ -44,7 +46,7 @@ pub type Valley {
   }
 
   // These cover any method that's added later, too.
-  claim every method { learns_only_from_sight(old self, self) }
+  claim every method except [respell] { learns_only_from_sight(old self, self) }
   claim every method except [bump, start_day] { @flock == old @flock }
   claim every method except [start_day] { @day == old @day }
 
@@ -264,6 +266,15 @@ fn lesson_from_no(brought: Sheep?, meant: Sheep?) -> Lesson {
     (some(wrong), some(right)) if wrong.fleece == right.fleece => :twins(wrong.name, right.name)
     (some(wrong), some(right)) => :corrected(wrong.name, right.name)
   }
+}
+
+// Mends a word's spelling, and its compounds', for everyone who uses them.
+pub fn Valley.respell(edit self, from: Word, to: Word) -> Respelling {
+  respelling = Respelling.plan(words_in_use(@shepherds), from, to)
+  @open_request = none
+  for edit shepherd in @shepherds { shepherd.respell(respelling) }
+  @notebook.respell(respelling)
+  respelling
 }
 
 // One lesson at a gate.
