@@ -19,6 +19,7 @@ type Move =
   | describe(SheepName)
   | recall(ShepherdName, Sample)
   | bump(SheepName, SheepName)
+  | respell(Sample, Sample)
   | evening
 
 type Verdict = silence | yes | no(SheepName?)
@@ -48,6 +49,7 @@ fn Audit.play(edit self, move: Move) {
     :describe(sheep) => @listen("describe {sheep.name}", is_pointing: true)
     :recall(who, sample) => @listen("recall {who.name} {sample.word}")
     :bump(a, b) => @bump(a, b)
+    :respell(from, to) => @respell(from.word, to.word)
     :evening => {
       @listen("evening", is_pointing: true)
       @day += 1
@@ -102,6 +104,45 @@ fn Audit.bump(edit self, a: SheepName, b: SheepName) {
   for dye in 0..3 { expect now_a[dye] + now_b[dye] == was_a[dye] + was_b[dye] }
   expect gap(was_a, was_b) <= 27 or gap(now_a, now_b) < gap(was_a, was_b)
   expect @flock().all(it => it.0 == a.title or it.0 == b.title or before.has(it))
+}
+
+// Afterward, a word counts as heard, and its sheep as seen, only under its new spelling.
+fn Audit.respell(edit self, from: Str, to: Str) {
+  words = @headwords()
+  spellings = words.map(word => mended(word, from, to))
+  is_allowed = not "{from}{to}".contains("-")
+    and words.has(from)
+    and from != to
+    and Set.of(spellings).size == words.size
+
+  before = copy self
+  reply = @game.reply("respell {from} {to}")
+  expect reply[0].contains("is now spelled") == is_allowed
+  expect @peek("flock") == before.peek("flock")
+  if not is_allowed {
+    expect @peek("dictionary") == before.peek("dictionary")
+    return
+  }
+
+  expect @headwords() == spellings.sorted()
+  for at, word in words { expect @record_of(spellings[at]) == before.record_of(word) }
+  @heard = Set.of(@heard.map(((who, word)) => (who, mended(word, from, to))))
+  @sightings = Set.of(@sightings.map(it => Sighting { ..it, word: mended(it.word, from, to) }))
+}
+
+// Each part gets hyphens of its own, so that a plain replacement finds just the whole ones.
+fn mended(word: Str, from: Str, to: Str) -> Text {
+  "-{word.replace("-", "--")}-".replace("-{from}-", "-{to}-").replace("--", "-").trim_chars("-")
+}
+
+fn Audit.headwords(self) -> List<Text> {
+  @peek("dictionary").filter(line => line.starts_with("*")).map(line => starred_in(line)[0])
+}
+
+// All that the dictionary and the shepherds can say of a word, apart from how it's spelled.
+fn Audit.record_of(self, word: Str) -> List<Text> {
+  recalled = ShepherdName.all.flat_map(who => @peek("recall {who.name} {word}"))
+  (@peek("dictionary {word}") + recalled).map(line => line.replace("*{word}*", "it"))
 }
 
 // Checks that each color word in a reply's speech is one that its speaker has heard or is coining.
@@ -363,5 +404,23 @@ test "the rules hold for a player who refuses more sheep than a shepherd can rem
   var audit = Audit(seed: 1)
   audit.play(:name(each(SheepName.gussie, :juno), :ember))
   for _ in 0..14 { audit.play(:ask(:ada, :ember, :no(none))) }
+  audit.check_dictionary()
+}
+
+test "the rules hold through a season in which spellings are swapped about and coined afresh" {
+  set_time_limit(120s)
+  seed: u64 = each(1, 2, 3)
+  words = ["ember", "dusk", "frog", "frost", "mud", "peat", "embry", "d'ember"]
+  var audit = Audit(seed), rng = random.new(seed)
+  for day in 0..30 {
+    if day % 6 == 0 {
+      audit.play(:name(SheepName.all[rng.below(12)], Sample.all[rng.below(4)]))
+    }
+
+    audit.play(:evening)
+    audit.ask(ShepherdName.all[rng.below(6)], words[rng.below(8)], :no(none))
+    audit.respell(words[rng.below(8)], words[rng.below(8)])
+  }
+
   audit.check_dictionary()
 }

@@ -462,3 +462,18 @@ test "a hill's prefix follows a word that's spelled like it, and the lines wrap"
       *llanfairpwllgwyngyllgogerychwyrndrobwllllantysilio-ember*.
     """
 }
+
+test "a mended game goes on as if the word had always been spelled right" (seed: u64) {
+  set_time_limit(120s)
+  day: List<Str> = [
+    "ask bram for ember", "no otto", "describe juno", "ask all for ember", "evening",
+  ]
+  var right = Game(seed, has_swatches: false), mended = copy right
+  for line in ["name gussie ember", "name pip dusk", "name lark butter"] + day + day + day {
+    _ = right.reply(line)
+    _ = mended.reply(line.replace("ember", "ambr"))
+  }
+
+  _ = mended.reply("respell ambr ember")
+  for line in day + day + ["quit"] { expect mended.reply(line) == right.reply(line) }
+}

@@ -190,6 +190,28 @@ test "a new game that's kept opens as any other, and then says where it's kept" 
   })
 }
 
+test "a kept game comes back with its new spellings" with scenarios {
+  with_program(() => {
+    first = ["name Pip dsk", "name Gussie ember", "evening", "evening", "respell dsk twilight"]
+    expect sit("--seed 2 --save valley", first).has("*dsk* is now spelled *twilight*.")
+
+    second = [
+      "recall Edda twilight",
+      "recall Edda dsk",
+      "ask Finn twilight",
+      "respell twilight dusk",
+    ]
+    expect sit("--save valley", second)[3..7].join("\n") == """
+      Edda thinks back. "These were *twilight*, as they looked then."
+        day 1   Pip     blue      5/5/95      "You told me."
+      So Edda pictures blue (5/5/95).
+      Edda thinks back. "I remember no sheep by that word."
+      Finn brings Pip (blue). "Found it! That's *twilight*, that is."
+      *twilight* is now spelled *dusk*.
+      """
+  })
+}
+
 test "a game goes on where it was left, with its errand and its waiting fetch" with scenarios {
   with_program(() => {
     flock = sit("--seed 1 --save valley", first_day + ["flock"])[11]

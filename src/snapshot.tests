@@ -11,7 +11,7 @@ fn any_line(edit rng: random.Rng) -> Text {
   sheep = SheepName.all[rng.below(12)].name
   who = ShepherdName.all[rng.below(6)].name
   word = ["ember", "dusk", "écru", "dusk-ember"][rng.below(4)]
-  match rng.below(14) {
+  match rng.below(15) {
     0 => "name {sheep} {word}"
     1 => "tell {who} {sheep} {word}"
     2..=4 => "ask {who} for {word}"
@@ -22,6 +22,7 @@ fn any_line(edit rng: random.Rng) -> Text {
     9 => "describe {sheep}"
     10 => "recall {who}"
     11 => "bump {sheep} pip"
+    12 => "respell {word} {["ember", "dusk", "zinc"][rng.below(3)]}"
     else => "evening"
   }
 }
@@ -84,4 +85,14 @@ test "a game that the first release saved still has its past" {
   expect entries.has("*eel-fox* (coined by Cora on day 2, for Otto)")
     and entries.has("  Day 2: Dunn used it of Otto, and Cora wouldn't have it.")
   expect game.snapshot().errands.done == 1 and game.snapshot().errands.tried == 1
+}
+
+test "a word can be respelled in a game that the first release saved" {
+  var game = Game.resume(decode(first_release) else panic("it's whole"), has_swatches: false)
+  expect game.reply("respell fox zinc").has("*eel-fox* is now spelled *eel-zinc*.")
+
+  game = reopened(game)
+  expect game.reply("dictionary").has("*eel-zinc* (coined by Cora on day 2, for Otto)")
+  expect not game.reply("dictionary zinc").has("  Day 3: It puzzled Dunn.")
+  expect game.reply("no hob")[0].starts_with("Nobody is waiting")
 }

@@ -1,5 +1,5 @@
 #!/bin/sh
-# A game far longer and wordier than anyone would type, and a very long word.
+# A game far longer and wordier than anyone would type, a very long word, and a large respelling.
 set -e
 
 awk 'BEGIN {
@@ -16,3 +16,12 @@ test "$(grep -c '^\*[a-z]*\* (coined by you' out)" = 2000
 
 { printf 'name hob b'; head -c 1000000 /dev/zero | tr '\0' a; printf '\nevening\n'; } | "$PROGRAM" > out
 grep -q 'used by Ada and Bram' out
+
+awk 'BEGIN {
+  print "name hob embr"
+  for (n = 0; n < 2000; n++) {
+    printf "name pip %c%c%c-embr\n", 97 + n % 26, 97 + int(n / 26) % 26, 97 + int(n / 676)
+  }
+  print "respell embr ember"
+}' | "$PROGRAM" > out
+test "$(grep -c '^\*[a-z]*-ember\* (coined by you' out)" = 2000

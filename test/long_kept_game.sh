@@ -27,3 +27,6 @@ sed -n '/^DAY 482$/,$p' unbroken | cmp - split
 for line in evening "describe pip" "ask all for hueaa" dictionary "save spring"; do
   echo "$line" | timeout 0.75 "$PROGRAM" --save valley > out
 done
+
+echo "respell hueaa ember" | timeout 0.75 "$PROGRAM" --save valley > out
+grep -q '^\*hueaa\* is now spelled \*ember\*\.$' out
