@@ -147,6 +147,8 @@ fn Game.describe(edit self, sheep: SheepName, edit page: Page) {
 }
 
 fn Game.respell(edit self, from: Word, to: Word, edit page: Page) {
+  claim identical(@errands, old @errands)
+
   respelling = @valley.respell(from, to) catch objection {
     return printer.show_objection(edit page, objection)
   }

@@ -40,10 +40,40 @@ pub fn Notebook.note_incident(edit self, word: Word, incident: Incident) {
 
 // Each history moves to its word's new spelling, in place of any puzzlements over that.
 pub fn Notebook.respell(edit self, respelling: Respelling) {
+  claim has_moved_histories(old self, respelling, self)
+
   for word, spelling in respelling.changes {
+    invariant every one, its in respelling.changes {
+      if _rest.has(one) {
+        history(self, one) == history(old self, one)
+      } else {
+        history(self, its) == history(old self, one) and history(self, one) == (none, none)
+      }
+    }
+
+    invariant every other: Word {
+      history(self, other) == history(old self, other)
+        or any one, its in respelling.changes { other == one or other == its }
+    }
+
     move_entry(edit @origins, word, spelling)
     move_entry(edit @incidents, word, spelling)
   }
+}
+
+// A new spelling has just the old one's history, the old one has none, and no other has changed.
+pub spec fn has_moved_histories(before: Notebook, respelling: Respelling, after: Notebook) -> Bool {
+  every word, spelling in respelling.changes {
+    history(after, spelling) == history(before, word) and history(after, word) == (none, none)
+  }
+    and every other: Word {
+      history(after, other) == history(before, other)
+        or any word, spelling in respelling.changes { other == word or other == spelling }
+    }
+}
+
+pub spec fn history(notebook: Notebook, word: Word) -> (Origin?, List<Incident>?) {
+  (notebook.origins.get(word), notebook.incidents.get(word))
 }
 
 fn move_entry<V>(edit notes: Map<Word, V>, from: Word, to: Word) {

@@ -125,7 +125,25 @@ pub fn Shepherd.narrow(edit self, word: Word, counterexample: Example) {
 
 // The words stay in their order, which breaks ties and decides what a random draw picks.
 pub fn Shepherd.respell(edit self, respelling: Respelling) {
+  proved require every _, spelling in respelling.changes { not @knows(spelling) }
+  claim is_respelled(old self, respelling, self)
+
   @senses = Map.of(@senses.entry_list(), it => (respelling.spelling_of(it.key), it.value))
+}
+
+// The shepherd has the same meanings in the same order, each under its new spelling alone.
+pub spec fn is_respelled(before: Shepherd, respelling: Respelling, after: Shepherd) -> Bool {
+  (was, now, changes) = (before.senses, after.senses, respelling.changes)
+  after.name == before.name
+    and now.size == was.size
+    and every at in 0..was.size {
+      now.key_at(at) == (changes.get(was.key_at(at)) else was.key_at(at))
+    }
+    and every word, sense in was { now.get(changes.get(word) else word) == sense }
+    and every spelling, _ in now {
+      any word, _ in was { spelling == (changes.get(word) else word) }
+    }
+    and every word, spelling in changes { now.get(spelling) == was.get(word) and not now.has(word) }
 }
 
 // What becomes of a word that's tied to a sheep. It's none before if the word is new.

@@ -8,15 +8,15 @@ import ./gate { Offer, Response, gates }
 import ./hills { SheepName, ShepherdName }
 import ./judgment { Remark, is_sayable }
 import ./night { Happening }
-import ./notebook { Incident, Muddle, Notebook, Origin }
-import ./respelling { Respelling }
+import ./notebook { Incident, Muddle, Notebook, Origin, has_moved_histories, history }
+import ./respelling { Respelling, respelled }
 import ./rules {
   can_offer, changes_only, has_coined, has_heard_no, has_refused, has_shown, has_talked,
   is_fair_description, is_fair_exchange, knows, learns_only_from_sight, meaning, refused_sheep,
   sightings_add_up, talks_add_up, today,
 }
 import ./sense { Example }
-import ./shepherd { Fetched, Shepherd, has_said, is_corrected }
+import ./shepherd { Fetched, Shepherd, has_said, is_corrected, is_respelled }
 import ./word { Word }
 
 // What a shepherd was asked for, and what they brought, which is nothing if they were puzzled.
@@ -270,11 +270,66 @@ fn lesson_from_no(brought: Sheep?, meant: Sheep?) -> Lesson {
 
 // Mends a word's spelling, and its compounds', for everyone who uses them.
 pub fn Valley.respell(edit self, from: Word, to: Word) -> Respelling {
+  claim identical(@rng, old @rng)
+  claim if fails { identical(self, old self) }
+  claim if succeeds {
+    result.changes.get(from) == to
+      and has_moved_histories(old @notebook, result, @notebook)
+      and every who: ShepherdName {
+        is_respelled((old self).shepherd(who), result, @shepherd(who))
+      }
+  }
+
+  // Nobody still knows the old spelling, and nobody who knew the word has lost or confused it.
+  claim if succeeds {
+    every who: ShepherdName {
+      not knows(self, who, from) and meaning(self, who, to) == meaning(old self, who, from)
+    }
+  }
+
+  // Each compound follows for all of its users, and never takes the place of another word.
+  claim if succeeds {
+    every shepherd in old @shepherds {
+      every word, _ in shepherd.senses { result.spelling_of(word) == respelled(word, from, to) }
+        and every _, spelling in result.changes { not shepherd.knows(spelling) }
+    }
+  }
+
   respelling = Respelling.plan(words_in_use(@shepherds), from, to)
   @open_request = none
-  for edit shepherd in @shepherds { shepherd.respell(respelling) }
+  for at, edit shepherd in @shepherds {
+    invariant every done in 0..at {
+      is_respelled((old @shepherds)[done], respelling, @shepherds[done])
+    }
+
+    shepherd.respell(respelling)
+  }
+
   @notebook.respell(respelling)
+  prove every at, shepherd in @shepherds {
+    every word, _ in shepherd.senses { @notebook.origin(word) is not none }
+  } by {
+    origins_follow((old @shepherds)[at], old @notebook, respelling, shepherd, @notebook)
+  }
+
   respelling
+}
+
+proof fn origins_follow(
+  was: Shepherd,
+  before: Notebook,
+  respelling: Respelling,
+  now: Shepherd,
+  after: Notebook,
+) {
+  require is_respelled(was, respelling, now), has_moved_histories(before, respelling, after)
+  require every _, spelling in respelling.changes { not was.knows(spelling) }
+  require every word, _ in was.senses { before.origin(word) is not none }
+  claim every word, _ in now.senses { after.origin(word) is not none }
+
+  prove every word, _ in was.senses {
+    history(after, respelling.changes.get(word) else word) == history(before, word)
+  }
 }
 
 // One lesson at a gate.
