@@ -72,7 +72,7 @@ pub spec fn has_moved_histories(before: Notebook, respelling: Respelling, after:
     }
 }
 
-pub spec fn history(notebook: Notebook, word: Word) -> (Origin?, List<Incident>?) {
+spec fn history(notebook: Notebook, word: Word) -> (Origin?, List<Incident>?) {
   (notebook.origins.get(word), notebook.incidents.get(word))
 }
 

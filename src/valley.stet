@@ -8,7 +8,7 @@ import ./gate { Offer, Response, gates }
 import ./hills { SheepName, ShepherdName }
 import ./judgment { Remark, is_sayable }
 import ./night { Happening }
-import ./notebook { Incident, Muddle, Notebook, Origin, has_moved_histories, history }
+import ./notebook { Incident, Muddle, Notebook, Origin, has_moved_histories }
 import ./respelling { Respelling, respelled }
 import ./rules {
   can_offer, changes_only, has_coined, has_heard_no, has_refused, has_shown, has_talked,
@@ -45,7 +45,7 @@ pub type Valley {
     @shepherds[Int(request.shepherd)].senses.has(request.word)
   }
 
-  // These cover any method that's added later, too.
+  // These cover any method that's added later, too. `respell` claims that it only moves memories.
   claim every method except [respell] { learns_only_from_sight(old self, self) }
   claim every method except [bump, start_day] { @flock == old @flock }
   claim every method except [start_day] { @day == old @day }
@@ -326,10 +326,6 @@ proof fn origins_follow(
   require every _, spelling in respelling.changes { not was.knows(spelling) }
   require every word, _ in was.senses { before.origin(word) is not none }
   claim every word, _ in now.senses { after.origin(word) is not none }
-
-  prove every word, _ in was.senses {
-    history(after, respelling.changes.get(word) else word) == history(before, word)
-  }
 }
 
 // One lesson at a gate.
