@@ -62,6 +62,7 @@ Here `>` marks what you type. Three numbers are a color's red, yellow and blue d
 | `bump SHEEP SHEEP` | Mixes two fleeces. |
 | `evening` | Ends the day. The shepherds talk, the sheep get into trouble, and the weaver may set an errand. |
 | `dictionary [WORD]` | Shows who uses each word, what it means on each hill, and its disputes and mix-ups. Two shepherds of a hill who disagree get a row each. |
+| `respell OLD NEW` | Mends a word's spelling, and its compounds', for everyone who uses them. |
 | `save FILE` | Keeps this game in a new file, to come back to it. |
 | `help`, `quit` | |
 
@@ -69,6 +70,17 @@ Two spellings are one word only if they're alike in lower case. So WEISS isn't w
 and an invisible mark makes a second word that looks like the first. A word that needs a Persian
 non-joiner or a Tibetan syllable dot is refused. The dictionary is in Unicode's order, and not any
 one language's, so écru is listed after zinc.
+
+## Mending a spelling
+
+    > respell embr ember
+    *embr* is now spelled *ember*.
+    *frost-embr* is now spelled *frost-ember*.
+
+Neither word may have a hyphen, and someone has to use OLD by itself. Every word in use that has it as
+a whole part follows, so *embry* and *d'embr* don't. Each keeps its users, their memories and its
+history, and any puzzlements over its new spelling are struck out. The old spelling is a strange word
+again. Words are never merged: if two would end up spelled alike, you're told, and nothing changes.
 
 ## Keeping a game
 
@@ -126,6 +138,7 @@ lookups, such as `Flock.sheep` and `Remark.coinage`, which should be read as par
 **Words**
 - Shepherds start with no words, and never forget one. They gain a word just when it's named on their
   hill, you tell or show it to them, they coin it, or they learn it at a gate. Asking teaches nothing.
+  Here and under Memory, a word that's respelled counts as the same word.
 - A description has only words that the speaker knows, plus at most one new coinage.
 - A gate lesson is between neighbors. The teacher knew the word before anyone spoke at the gates, and
   points at a sheep of their own hill. The pupil's answer is in a word that they know by the end.
@@ -164,6 +177,18 @@ lookups, such as `Flock.sheep` and `Remark.coinage`, which should be read as par
   only tested.
 - Every entry has an origin. That it's the right one is only tested.
 
+**Respelling**
+- It changes no fleece, uses up no time or luck, and leaves the errand alone. It ends the wait for a
+  yes or a no, unless it's refused, and then nothing changes.
+- Each shepherd keeps the same words in the same order, with the same examples and counterexamples.
+  Nobody is left knowing a respelled word by its old spelling.
+- A respelled word has just the origin and incidents that it had, its old spelling has none, and no
+  other word's have changed.
+- Two words never become one. It's only refused if they would, or for a hyphen, an OLD that nobody
+  uses or a NEW that's the same.
+- OLD becomes NEW. Which compounds follow it, how they're then spelled, the order of their lines and
+  which mistake is given are only tested.
+
 **The flock**
 - A bump makes and loses no dye, draws the two fleeces together in each dye where they differ by 4 or
   more, and changes no other sheep. Only bumps and nights change the flock.
@@ -192,12 +217,15 @@ src/audit.tests plays generated games and long seasons, and checks from the prin
 - that each fetch follows from what the shepherd recalls, and a refused sheep doesn't come back
 - that a sheep shown to a puzzled shepherd goes to that shepherd
 - that the dictionary's rows and disputes match what the shepherds say they know and recall
+- that a respelling changes just the right words, and nothing that's said of them but their spelling
 - that a bump conserves the dye that `flock` shows.
 
 src/snapshot.tests leaves and reopens generated games after every line, and compares each reply with an
 unbroken game's. It also opens a file from the first release that could save. src/main.tests runs the
 program on a simulated disk, with kills, power cuts, disk faults and several copies at once, and covers
 each refusal. Scripts in test/ try real locks and kills, and time a game of 500 days and 50 words.
+
+src/game.tests checks that a mended game goes on as if its word had always been spelled right.
 
 Other tests cover when words are stretched, coined and accepted, how sure a shepherd sounds, which
 lesson is chosen, the night's events, incidents, errands and commands.
