@@ -130,10 +130,12 @@ picturing it until there is one, and remembers the refusal for as long, as one o
 
 ## What's proved
 
-These are proved of the valley that the game plays in, and of the functions below it. The proofs stop
-at the values that it returns: reading a command, passing it to the valley and wording the reply are
-only tested. src/rules.stet defines the terms of the valley's claims. They also rely on a few short
-lookups, such as `Flock.sheep` and `Remark.coinage`, which should be read as part of them.
+The proofs cover the valley's sheep, shepherds and dictionary, and some of the steps of saving. Reading
+your line, passing it on as a move, and printing the reply or the dictionary are only tested. A rule
+marked † is proved of the function that decides it, but not of the code that calls that function.
+
+To check the claims, read them with src/rules.stet, which defines their terms, and the short lookups
+that they share with the code, such as `Flock.sheep` and `Remark.coinage`.
 
 **Words**
 - Shepherds start with no words, and never forget one. They gain a word just when it's named on their
@@ -143,14 +145,16 @@ lookups, such as `Flock.sheep` and `Remark.coinage`, which should be read as par
 - A gate lesson is between neighbors. The teacher knew the word before anyone spoke at the gates, and
   points at a sheep of their own hill. The pupil's answer is in a word that they know by the end.
 - Two neighbors have a lesson to give if one has a word that the other lacks, and a sheep like it to
-  point at. A simple word that's new is always taken. That every gate is visited is only tested.
+  point at.† A pupil always takes a new word that has no hyphen.† That every gate is visited is only
+  tested.
 
 **Memory**
 - Each new example or counterexample is a sheep with that day's date and fleece. It goes only to the
   shepherd who was shown it or described it, and only for the words that were said of it.
-- Adding one keeps the last six. An example goes sooner only if its shade is refused, and a
-  counterexample only if that shade is shown or refused again, or in place of the refusal of an
-  example that's still remembered. So a refused example never comes back into force by itself.
+- A shepherd keeps a word's last six of each. An example goes sooner only if its shade is refused, and
+  a counterexample only if its shade is shown or refused again.
+- There's one exception: while a refused example is remembered, so is its refusal, and the next oldest
+  counterexample goes instead. So a refused example never comes back into force by itself.
 
 **Fetching**
 - A word's heart, its reach and the shades that it rules out are as this page and NOTES.md define
@@ -164,7 +168,7 @@ lookups, such as `Flock.sheep` and `Remark.coinage`, which should be read as par
   every fleece in the flock is one. So with that exception, a sheep that you refuse isn't brought
   straight back. It isn't refused if the sheep that you meant has the same fleece.
 - A shepherd is doubtful of any sheep that they bring and have ruled out. A neighbor can't talk them
-  into such a shade, and they don't describe it by that word.
+  into such a shade,† and they don't describe it by that word.†
 
 **The dictionary**
 - It has one entry for each word that a shepherd knows, and none for any other. They're in Unicode's
@@ -182,12 +186,13 @@ lookups, such as `Flock.sheep` and `Remark.coinage`, which should be read as par
   yes or a no, unless it's refused, and then nothing changes.
 - Each shepherd keeps the same words in the same order, with the same examples and counterexamples.
   Nobody is left knowing a respelled word by its old spelling.
-- A respelled word has just the origin and incidents that it had, its old spelling has none, and no
-  other word's have changed.
-- Two words never become one. It's only refused if they would, or for a hyphen, an OLD that nobody
-  uses or a NEW that's the same.
-- OLD becomes NEW. Which compounds follow it, how they're then spelled, the order of their lines and
-  which mistake is given are only tested.
+- A respelled word keeps exactly its origin and incidents, and its old spelling is left with none. No
+  other word's history changes.
+- OLD becomes NEW, and two words never become one.
+- A respelling is refused only if either word has a hyphen, nobody uses OLD, NEW is the same as OLD, or
+  two words would end up spelled alike.†
+- The rest is only tested: that OLD's compounds follow it and no other word does, how they're then
+  spelled, the order of their lines, that a hyphen is always refused, and which mistake is given.
 
 **The flock**
 - A bump makes and loses no dye, draws the two fleeces together in each dye where they differ by 4 or
@@ -195,14 +200,18 @@ lookups, such as `Flock.sheep` and `Remark.coinage`, which should be read as par
 - Each hill always has four sheep, and a night's events can't panic. Which ones happen is only tested.
 
 **Keeping a game**
-- What's written is a snapshot of the whole game, with the size and checksum above. A game that's
-  resumed from its snapshot is that same game, and a reply depends on nothing but the game and the
-  line. That the body reads back as the snapshot that it was written from is only tested.
-- A saved game that's cut short, or has any one byte changed, is never read as a game.
-- A kept game stays kept. A line that changes it has a reply only once its snapshot has been handed to
-  the file. A new version is renamed into place only after a lock and a sync, and after the old one
-  was read and found unchanged, and then its name is synced. A new file's draft may replace nothing.
-  That these steps are taken on the right files, and are enough in a crash or a race, is only tested.
+- A snapshot holds the whole game, so a game that's resumed from one is that same game. A move's reply
+  depends on nothing but the game and your line.
+- A snapshot's bytes have the heading, size and checksum above. If they're cut short, or any one byte
+  is changed, they're never read as a game.†
+- A kept game never replies to a move that changes it until the steps of saving have succeeded. It
+  locks and syncs a file, finds the old version unchanged, renames the new one into place, and syncs
+  the folder.
+- Saving under a new name asks the system not to replace anything that's there.†
+- What ends up on the disk is only tested: that the snapshot's bytes are written, to the right file,
+  that they open as the same game, and that they survive a crash or a second copy of the program.
+- `save`'s "This game is kept" is no guarantee once something else has removed or replaced the file.
+  See the bug in REVIEWS.md.
 
 Every index, sum and precondition in src/ is proved safe, except that the counts of days and errands
 are checked for overflow at run time. The `panic` calls are checked at run time too, though those
