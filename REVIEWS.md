@@ -55,3 +55,52 @@ I saw each of these. All but the last follow a ticket or NOTES.md.
   20 ms up to day 2,000. Naming is quadratic, but it takes 12,000 names to add up to 16 s.
 
 I didn't try read-only files or folders, since I ran as a user who can write them all, or power cuts.
+
+## 2027-01-07, at 72a6cc5 (the same code, where the last review didn't look)
+
+**I found no new bug.** The one above is still there.
+
+### For the owner to decide
+
+I saw each of these. None loses a move whose reply was shown.
+
+1. **Should `save` refuse a name with an arrow key in it?** The game has no line editing, so mending a
+   typo with ← puts the key's code in the name:
+
+       printf 'name Gussie ember\nevening\nsave vallet\033[Dy\nquit\n' | main --seed 1
+       main --save valley
+
+   The reply prints the code raw, so on a terminal it reads `This game is kept in valley.` But the file
+   is `vallet\033[Dy`, and coming back starts a new game, so the old one seems lost. It follows the
+   ticket, where FILE is the rest of the line, though color words refuse such codes.
+2. **Should a hard link stop a game in a shared folder, such as the system's temporary one?** After
+   `mkdir -m 1777 d`, `main --save d/v` and `ln d/v d/backup`, a running game ends at its next move.
+   Neither name opens (`access is denied`) until one is removed. It's Stet's guard against planted
+   files, but README.md says only that a hard link "keeps the game as it was", as it does elsewhere.
+3. **May a refusal have a second line?** The ticket has it print "only the file's name and the reason".
+   For a saved game in a read-only folder, `d/v: access is denied` comes after a line from Stet's
+   library: `A save was denied, because the file's folder isn't writable. … (said once an hour)`. I
+   don't count it, since it explains the reason. Case 2 has such a line too, which says of the
+   player's own game, `Someone may have planted it. Remove it, or write to a folder of your own.`
+4. **Should `tell Ada Gussie is` get a hint, as `ask Ada for` does?** `tell Ada Gussie is ember` is
+   accepted, so the shorter line is likely unfinished. It teaches the word *is*, which is never
+   forgotten, and can't be respelled to a word in use.
+
+### What else I tried, and found right
+
+- The talk and the nights, against a separate model: 300 random games of 90,000 moves in all, with
+  217,000 descriptions, 138,000 gate lessons, 28,000 nights, 7,600 recalls, 3,500 errands and their
+  tally, and the origins and incidents of 9,300 entries. One harmless oddity: in 146 lessons the pupil
+  gave in or quarreled over a sheep that they had come to agree on at their other gate that evening.
+- A real terminal: Ctrl-C, Ctrl-D in mid-line, a hang-up, stopping and continuing, NO_COLOR and
+  `--color`. Swatches change no words, and lines with them and with wide letters fit in 79 columns.
+- Permissions, with this user's right to override them dropped: read-only and write-only files and
+  folders, someone else's file, and a file made read-only during play. A move keeps the file's mode.
+- 948 runs of respelling the first release's file, playing on and saving under a new name, each with
+  an error or a kill at one of its calls on the disk. Every move whose reply was shown was in the file.
+- Bad and repeated flags, names that aren't UTF-8, `.` and `..` in names, closed standard input and
+  error, a folder renamed or a link repointed during play, and opening the old file after a second `save`.
+- Speed: after 500 days with 50 words, and 12 descriptions and 30 corrections a day, opening, a move
+  and leaving took 20 ms together. A word of 5 million letters is kept, and the game opens again.
+
+I didn't try real power cuts, or network disks.
