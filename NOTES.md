@@ -1,10 +1,7 @@
 # Notes
 
 ## Open questions
-- **What if `respell` would give two words one spelling?** The ticket doesn't say. It's refused, after the ticket's three mistakes, and nothing changes. Merged words couldn't each keep their users, memories and origin, and a shepherd who knew both could lose a correction (rule 5). It's refused even if no one shepherd knows both.
-  - If NEW is in use, or a compound's new spelling is: `*frost-ember* is already in use. Choose another spelling.`
-  - If two compounds would meet: `*ember-embr* and *embr-ember* would both be *ember-ember*. Choose another spelling.`
-  - Only the first clash is given, in the order that the respelled words would have been listed.
+None.
 
 ## Rules that must always hold
 1. A shepherd never uses a word that they haven't heard or coined.
@@ -50,6 +47,10 @@
 - A respelled word keeps its place among each shepherd's words, and the errand stands.
 - Only words in use are respelled. A puzzlement over a compound that nobody uses stays under the spelling that I asked for.
 - Once OLD and NEW have been read as words, `respell` gives the first of these mistakes that applies: either has a hyphen, nobody uses OLD by itself, or they're the same word.
+- After those three mistakes, `respell` is refused if it would give two words one spelling, even if no one shepherd knows both, and nothing changes.
+  - If NEW is in use, or a compound's new spelling is: `*frost-ember* is already in use. Choose another spelling.`
+  - If two compounds would meet: `*ember-embr* and *embr-ember* would both be *ember-ember*. Choose another spelling.`
+  - Only the first clash is given, in the order that the respelled words would have been listed.
 - An errand is set only for a shepherd with two or more words, one of which fetches the sheep that morning. The first request to them decides it, even by `ask all`. Naming or describing the sheep in their sight calls it off.
 - FILE is all that follows the word `save`, trimmed, so `save, valley` names ", valley".
 - `save` knows the game's own file only by the name that I gave it in this sitting. Any other spelling, such as ./valley for valley, is "already there", and so is a folder or a link that leads nowhere.
