@@ -165,6 +165,68 @@ test "a file that has taken the place of a game's own is left alone" with scenar
   })
 }
 
+// What something else may do to a game's file.
+type Loss =
+  | removed
+  | moved
+  | replaced_by_older
+  | replaced_by_twin
+  | replaced_by_folder
+  | replaced_by_loop
+  | changed
+  | lengthened
+
+fn lose(name: Str, loss: Loss) {
+  main_host().run_function(() => {
+    path: Path = "./{name}"
+    match loss {
+      :removed => io.remove(path)
+      :moved => io.rename(path, "./{name} moved")
+      :replaced_by_older => io.save(path, files_after([])[0])
+      :replaced_by_twin => io.save(path, io.read(path))
+      :replaced_by_folder => {
+        io.remove(path)
+        io.make_folders(path)
+      }
+      :replaced_by_loop => {
+        io.remove(path)
+        file_details.make_symlink(path, at: path)
+      }
+      :changed => io.open_to_write(path).write_at(0, "mine")
+      :lengthened => io.open_to_write(path).add("mine")
+    }
+  })
+}
+
+fn taken(name: Str) -> Text { "{name} is already there. Choose another name." }
+
+test "save keeps a game afresh if its file has gone, and only if the name is free" with scenarios {
+  with_program(() => {
+    process = start_command("--seed 1 --save valley")
+    _ = say(process, "name Gussie ember")
+    loss = each(Loss.all)
+    lose("valley", loss)
+    theirs = read_file_bytes("valley")
+    reply = say(process, each("save", "save valley"))
+    if loss is :removed | :moved {
+      expect reply == kept("valley")
+      expect read_file_bytes("valley") == files_after(["name Gussie ember"])[1]
+      expect say(process, "evening").contains("DAY 2") and day_in("valley") == 2
+    } else {
+      expect reply == taken("valley") and read_file_bytes("valley") == theirs
+    }
+  })
+}
+
+test "save says that a game can't be written if its folder has gone" with scenarios {
+  with_program(() => {
+    process = start_command("--save data/valley")
+    _ = say(process, "evening")
+    main_host().run_function(() => io.remove_tree("data"))
+    expect say(process, each("save", "save data/valley")) == "data/valley can't be written."
+  })
+}
+
 // Plays a sitting, and returns what it printed a paragraph at a time.
 fn sit(arguments: Str, lines: [Str]) -> List<Text> {
   result = run_command(arguments, input: lines.join("\n"))
