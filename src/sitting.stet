@@ -14,6 +14,7 @@ pub data Trouble { name: Text, reason: Text }
 // Returns the sitting and the lines that it opens with. If `name` is given, the game is kept there.
 pub fn Sitting.begin(name: Str?, seed: u64?, has_swatches: Bool) -> (Sitting, List<Text>) {
   claim if succeeds { (result.0.file is none) == (name is none) }
+  claim before kept(told) { SaveFile.create(told) returned _ }
 
   if name is some(given) {
     return begin_kept(given, seed, has_swatches) catch io.Error(failure) {
@@ -63,6 +64,12 @@ pub fn Sitting.reply(edit self, line: [u8]) -> List<Text> {
 
   claim if old @file is not none { @file is not none }
 
+  // The player is told that a game is kept only on the evidence of the disk.
+  claim before kept(told) {
+    has_created(told, old @game)
+      or (old @file is some(file) and file.name == told and has_found(file))
+  }
+
   if command.file_to_save(line) is some(name) {
     if @file is some(file) and (name.is_empty() or name == file.name) { return kept(file.name) }
     if not name.is_empty() { return @save_as(name) }
@@ -81,6 +88,18 @@ pub fn Sitting.reply(edit self, line: [u8]) -> List<Text> {
 spec fn Sitting.is_up_to_date(self) -> Bool {
   file = @file else return true
   snapshot.is_file_of(file.contents, @game.snapshot())
+}
+
+spec fn has_created(name: Str, game: Game) -> Bool {
+  any SaveFile.create(given, _) returned file {
+    given == name and snapshot.is_file_of(file.contents, game.snapshot())
+  }
+}
+
+// The name was seen to lead to the game's file, and that to hold what the game left there.
+spec fn has_found(file: SaveFile) -> Bool {
+  last save_file.is_at returned true
+    and any io.File.read_all(_, _) returned found { found == file.contents }
 }
 
 fn Sitting.save_as(edit self, name: Str) -> List<Text> {
