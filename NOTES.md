@@ -17,6 +17,7 @@ None.
 11. A file holds the game as it stands, and not the moves that led there, so a later change to the rules doesn't rewrite its past.
 12. Respelling changes no fleece, and uses up no time or luck.
 13. Once a word is respelled, no shepherd knows it by its old spelling until that's coined again.
+14. I'm told that a game is kept only when its file holds the game as it stands.
 
 ## Other rules
 - "A word" means a color word. The rest of a shepherd's speech is plain English that names no color. The narrator does name colors, for the player's eyes only.
@@ -54,7 +55,8 @@ None.
 - An errand is set only for a shepherd with two or more words, one of which fetches the sheep that morning. The first request to them decides it, even by `ask all`. Naming or describing the sheep in their sight calls it off.
 - FILE is all that follows the word `save`, trimmed, so `save, valley` names ", valley".
 - `save` knows the game's own file only by the name that I gave it in this sitting. Any other spelling, such as ./valley for valley, is "already there", and so is a folder or a link that leads nowhere.
-- A kept game's file is no longer "its own" once something else has moved, removed, replaced or changed it. The next move can't be written, so the game stops there. Until that move, `save` under a new name still rescues it.
+- A kept game's file is no longer "its own" once something else has moved, removed, replaced or changed it. The next move can't be written, so the game stops there. Until that move, `save` still rescues it.
+- While the file isn't the game's own, `save` alone or with its name acts as it does with that name in a game that isn't kept.
 - `--save` follows a link to a saved game, and the link stays. One that leads nowhere is refused.
 - A file "can't be written" if it's read-only, or if its folder is.
 - A line that changes nothing, such as a look, a mistake or `quit`, isn't written.

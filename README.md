@@ -207,11 +207,11 @@ that they share with the code, such as `Flock.sheep` and `Remark.coinage`.
 - A kept game never replies to a move that changes it until the steps of saving have succeeded. It
   locks and syncs a file, finds the old version unchanged, renames the new one into place, and syncs
   the folder.
+- `save` says that a game is kept only if it has just made a file for the game as it stands, or has
+  just found its own file in place, with the bytes that it last read or wrote.
 - Saving under a new name asks the system not to replace anything that's there.†
 - What ends up on the disk is only tested: that the snapshot's bytes are written, to the right file,
   that they open as the same game, and that they survive a crash or a second copy of the program.
-- `save`'s "This game is kept" is no guarantee once something else has removed or replaced the file.
-  See the bug in REVIEWS.md.
 
 Every index, sum and precondition in src/ is proved safe, except that the counts of days and errands
 are checked for overflow at run time. The `panic` calls are checked at run time too, though those

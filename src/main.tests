@@ -1,5 +1,6 @@
 // These tests run the real main on a simulated machine.
 import file_details
+import system
 import tasks
 import server/scenarios {
   check_concurrent, power_loss, start, CommandResult, DiskFault, HostProcess, becomes_true,
@@ -178,10 +179,10 @@ type Loss =
 
 fn lose(name: Str, loss: Loss) {
   main_host().run_function(() => {
-    path: Path = "./{name}"
+    path = system.any_path(name)
     match loss {
       :removed => io.remove(path)
-      :moved => io.rename(path, "./{name} moved")
+      :moved => io.rename(path, "{path}.moved")
       :replaced_by_older => io.save(path, files_after([])[0])
       :replaced_by_twin => io.save(path, io.read(path))
       :replaced_by_folder => {

@@ -69,12 +69,30 @@ pub fn SaveFile.write(edit self, take contents: List<u8>) {
   if contents == @contents { return }
   path = file_details.resolve_link(path_of(@name))
   file = with_draft(path, :writable, contents, draft => {
-    if not is_at(@file, path) or @file.read_all() != @contents { fail @file.error(:changed) }
+    @check(path)
     publish(draft)
   })
 
   io.sync_parent(path)
   (@file, @contents) = (file, contents)
+}
+
+// Whether the name still leads to what this game left there. It's false if the disk won't say.
+pub fn SaveFile.is_own(self) -> Bool {
+  @check(path_of(@name)) catch _ { return false }
+  true
+}
+
+// Fails with `changed` unless the path leads to what this game left there.
+fn SaveFile.check(self, path: Path) {
+  is_there = is_at(@file, path) catch io.Error { reason: :missing | :invalid | :denied, .. } {
+    false
+  }
+
+  // The size comes first, since the file may have been made too large to read.
+  if not (is_there and @file.size() == @contents.size and @file.read_all() == @contents) {
+    fail @file.error(:changed)
+  }
 }
 
 // The player may keep a game anywhere that they can write.

@@ -71,7 +71,10 @@ pub fn Sitting.reply(edit self, line: [u8]) -> List<Text> {
   }
 
   if command.file_to_save(line) is some(name) {
-    if @file is some(file) and (name.is_empty() or name == file.name) { return kept(file.name) }
+    if @file is some(file) and (name.is_empty() or name == file.name) {
+      return if file.is_own() { kept(file.name) } else { @save_as(file.name) }
+    }
+
     if not name.is_empty() { return @save_as(name) }
   }
 
