@@ -50,6 +50,10 @@ test "a seed repeats a game" with scenarios {
 
 fn kept(name: Str) -> Text { "This game is kept in {name}. Come back to it with --save." }
 
+fn warning(name: Str) -> Text {
+  "This game is no longer kept in {name}. Use save FILE to keep it."
+}
+
 // Types a line, and returns its reply.
 fn say(process: HostProcess, line: Str) -> Text {
   expect becomes_true(1s, () => process.stdout().ends_with("\n\n"))
@@ -161,7 +165,9 @@ test "a file that has taken the place of a game's own is left alone" with scenar
     })
 
     theirs = read_file_bytes("valley")
-    expect say(process, "evening") == "" and process.wait_for_exit(1s) == 1
+    expect say(process, "evening") == warning("valley")
+    process.close_input()
+    expect process.wait_for_exit(1s) == 1
     expect read_file_bytes("valley") == theirs and file_names() == ["valley"]
   })
 }
@@ -225,6 +231,68 @@ test "save says that a game can't be written if its folder has gone" with scenar
     _ = say(process, "evening")
     main_host().run_function(() => io.remove_tree("data"))
     expect say(process, each("save", "save data/valley")) == "data/valley can't be written."
+  })
+}
+
+test "a game whose file has gone refuses moves, and can be rescued whole" with scenarios {
+  with_program(() => {
+    process = start_command("--seed 1 --save valley")
+    moves = ["name Gussie ember", "ask Ada for ember", "yes", "evening"]
+    for line in moves[..2] { _ = say(process, line) }
+    lose("valley", each(Loss.all))
+    (theirs, names) = (read_file_bytes("valley"), file_names())
+
+    for line in ["name Pip dusk", "evening", "no"] {
+      expect say(process, line) == warning("valley")
+    }
+
+    expect say(process, "recall Edda") == "Edda thinks. \"I've no words for color yet.\""
+    expect say(process, "bump hob") == "Say it like this: bump SHEEP SHEEP"
+    expect say(process, "quit") == warning("valley")
+    expect say(process, "save spring") == kept("spring")
+    for line in moves[2..] { _ = say(process, line) }
+    expect say(process, "quit").ends_with("go home.") and process.wait_for_exit(1s) == 0
+
+    expect read_file_bytes("spring") == files_after(moves).last()
+    expect sit("--save spring", [])[1] == "Welcome back. It is day 2."
+    expect read_file_bytes("valley") == theirs and file_names() == (names + ["spring"]).sorted()
+  })
+}
+
+test "nobody leaves a game whose file has gone until they've just been warned" with scenarios {
+  with_program(() => {
+    process = start_command("--save valley")
+    _ = say(process, "flock")
+    lose("valley", :removed)
+    (typed, warnings) = each(
+      ("", 1),
+      ("quit\n", 1),
+      ("quit\n\nquit\nevening\n", 1),
+      ("evening\nquit\nevening\n", 1),
+      ("evening\nflock\n", 2),
+      ("quit\nquit now\nquit\nquit\n", 2),
+      ("quit\nsave data\n", 2),
+    )
+    process.type_text(typed)
+    process.close_input()
+    expect process.wait_for_exit(1s) == 1 and process.stderr() == ""
+    expect process.stdout().count(warning("valley")) == warnings
+    expect process.stdout().ends_with(
+      "{warning("valley")}\n\nThe dictionary is blank, since no fleece has been named.\n\n"
+        + "You latch the gate and go home.\n\n"
+    )
+  })
+}
+
+test "the warning wraps like other prose" with scenarios {
+  with_program(() => {
+    process = start_command("")
+    _ = say(process, "save The valley as it was before the frost came")
+    lose("The valley as it was before the frost came", :removed)
+    expect say(process, "evening") == """
+      This game is no longer kept in The valley as it was before the frost came.
+        Use save FILE to keep it.
+      """
   })
 }
 
