@@ -1,5 +1,6 @@
 // These tests run the real main on a simulated machine.
 import file_details
+import sim
 import system
 import tasks
 import server/scenarios {
@@ -293,6 +294,116 @@ test "the warning wraps like other prose" with scenarios {
       This game is no longer kept in The valley as it was before the frost came.
         Use save FILE to keep it.
       """
+  })
+}
+
+table Line | text: Str {
+  name     | "name Gussie ember"
+  tell     | "tell Ada Pip dusk"
+  ask      | "ask Ada for ember"
+  ask_all  | "ask all for dusk"
+  yes      | "yes"
+  no       | "no Hob"
+  describe | "describe Juno"
+  bump     | "bump Lark Pip"
+  evening  | "evening"
+  respell  | "respell ember coal"
+  look     | "dictionary"
+  mistake  | "baa"
+  quit     | "quit"
+}
+
+type Step = play(Line) | lose(Loss) | move_back | save_again | save_elsewhere
+
+// What the player is owed. The game is one that has no file, and only gets the lines that count.
+type Owed {
+  game: Game = Game(seed: 1, has_swatches: false),
+  name: Text = "valley",
+  loss: Loss? = none,
+  last_reply: Text = "",
+}
+
+fn Owed.reply(edit self, line: Str) -> Text {
+  var tried = copy @game
+  reply = tried.reply(line).join("\n")
+  is_move = snapshot.encode(tried.snapshot()) != snapshot.encode(@game.snapshot())
+  is_sudden_exit = line == "quit" and @last_reply != warning(@name)
+  if @loss is not none and (is_move or is_sudden_exit) { return warning(@name) }
+  @game = tried
+  reply
+}
+
+fn Owed.hear(edit self, process: HostProcess, line: Str, take reply: Text) {
+  expect say(process, line) == reply
+  @last_reply = reply
+}
+
+test "whatever becomes of its file, a game is never lost unawares, and harms no other file" (
+  steps: List<Step>,
+) with scenarios {
+  set_time_limit(120s)
+  with_program(() => {
+    process = start_command("--seed 1 --save valley")
+    var owed = Owed {}, others = Map<Text, List<u8>?>()
+    owed.hear(process, "save", kept("valley"))
+    for at, step in steps {
+      match step {
+        :play(line) => owed.hear(process, line.text, owed.reply(line.text))
+        :lose(loss) => if owed.loss is none {
+          lose(owed.name, loss)
+          owed.loss = loss
+        }
+        :move_back => if owed.loss == :moved {
+          path = system.any_path(owed.name)
+          main_host().run_function(() => io.rename("{path}.moved", path))
+          owed.loss = none
+        }
+        :save_again => {
+          if owed.loss is :removed | :moved { owed.loss = none }
+          owed.hear(
+            process,
+            "save",
+            if owed.loss is none { kept(owed.name) } else { taken(owed.name) },
+          )
+        }
+        :save_elsewhere => {
+          others[owed.name] = read_file_bytes(owed.name)
+          (owed.name, owed.loss) = ("spring{at}", none)
+          owed.hear(process, "save {owed.name}", kept(owed.name))
+        }
+      }
+
+      if owed.loss is none {
+        expect read_file_bytes(owed.name) == snapshot.encode(owed.game.snapshot())
+      }
+
+      if owed.game.is_over { break }
+    }
+
+    if not owed.game.is_over { process.close_input() }
+    expect process.wait_for_exit(1s) == if owed.loss is none { 0 } else { 1 }
+    expect process.stdout().ends_with("go home.\n\n") and process.stderr() == ""
+    for name, contents in others { expect read_file_bytes(name) == contents }
+  })
+}
+
+test "a game can be rescued if its file goes at any point of a move" with scenarios {
+  set_time_limit(120s)
+  with_program(() => {
+    process = start_command("--seed 1 --save valley")
+    _ = say(process, "flock")
+    (operation, loss) = (each(1..=40), each(Loss.removed, :replaced_by_folder))
+    (reply, lost) = sim.pause_at_file_operation(
+      operation,
+      1m,
+      () => say(process, "evening"),
+      _ => lose("valley", loss),
+    )
+
+    if operation == 40 { expect lost is none }  // So no operation was left out.
+    moves: List<Str> = if reply == warning("valley") { [] } else { ["evening"] }
+    expect say(process, "save spring") == kept("spring")
+    expect read_file_bytes("spring") == files_after(moves).last()
   })
 }
 
