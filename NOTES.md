@@ -1,7 +1,7 @@
 # Notes
 
 ## Open questions
-None.
+- **Is a game still kept if its file can't be looked at?** The ticket doesn't say. If a folder on the way has been closed to me, the file may have gone, so it counts as lost (rule 15). If the disk itself fails the look, a move ends the program as any unwritable one does, but `save` and `quit` act as if the file were lost.
 
 ## Rules that must always hold
 1. A shepherd never uses a word that they haven't heard or coined.
@@ -18,6 +18,7 @@ None.
 12. Respelling changes no fleece, and uses up no time or luck.
 13. Once a word is respelled, no shepherd knows it by its old spelling until that's coined again.
 14. I'm told that a game is kept only when its file holds the game as it stands.
+15. If something takes my game's file away, I'm warned, and can save the whole game before I leave.
 
 ## Other rules
 - "A word" means a color word. The rest of a shepherd's speech is plain English that names no color. The narrator does name colors, for the player's eyes only.
@@ -55,8 +56,11 @@ None.
 - An errand is set only for a shepherd with two or more words, one of which fetches the sheep that morning. The first request to them decides it, even by `ask all`. Naming or describing the sheep in their sight calls it off.
 - FILE is all that follows the word `save`, trimmed, so `save, valley` names ", valley".
 - `save` knows the game's own file only by the name that I gave it in this sitting. Any other spelling, such as ./valley for valley, is "already there", and so is a folder or a link that leads nowhere.
-- A kept game's file is no longer "its own" once something else has moved, removed, replaced or changed it. The next move can't be written, so the game stops there. Until that move, `save` still rescues it.
+- A kept game's file is no longer "its own" once something else has moved, removed, replaced or changed it. That goes for a copy with the same bytes too. It's the game's own again if that very file is put back as it was.
 - While the file isn't the game's own, `save` alone or with its name acts as it does with that name in a game that isn't kept.
+- Only a line that would change something is refused then, so asking again for the fetch that's already waiting is answered.
+- A blank line between the warning and `quit` doesn't count, since it has no reply. A look, a mistake or a failed `save` does, so `quit` warns again.
+- One Ctrl-D is the end of the input, so it warns and then leaves, with no pause between.
 - `--save` follows a link to a saved game, and the link stays. One that leads nowhere is refused.
 - A file "can't be written" if it's read-only, or if its folder is.
 - A line that changes nothing, such as a look, a mistake or `quit`, isn't written.

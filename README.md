@@ -93,8 +93,20 @@ under another name carries on there, and leaves the old file as it was, to be pl
 This goes on with the game in valley, with its errand and any waiting fetch, or starts a new one there
 if there's no such file. `--color` isn't saved. A start is refused if `--seed` isn't the game's, the
 file isn't a whole saved game, it can't be read or written, or it's open in another copy. Then, and
-when a later move can't be written, the file's name and the reason go to standard error, and the exit
-code is 1.
+when a later move can't be written, as on a full disk, the file's name and the reason go to standard
+error, and the exit code is 1.
+
+If something removes, moves, replaces or changes the file while you play, the program goes on. Looks
+and mistakes are answered as ever, but a line that would change the game isn't carried out:
+
+    > name Pip dusk
+    This game is no longer kept in valley. Use save FILE to keep it.
+    > save
+    This game is kept in valley. Come back to it with --save.
+
+`save` alone tries the old name, which has to be free. Play resumes once a `save` succeeds. `quit` gets
+the warning too, unless that was the last reply, and then it leaves with exit code 1. The end of the
+input counts as `quit`, twice if need be.
 
 ### The file
 
@@ -209,6 +221,9 @@ that they share with the code, such as `Flock.sheep` and `Remark.coinage`.
   the folder.
 - `save` says that a game is kept only if it has just made a file for the game as it stands, or has
   just found its own file in place, with the bytes that it last read or wrote.
+- A line that gets the "no longer kept" warning changes nothing in the game, and doesn't end it. You
+  can't `quit` a kept game unless its file has just been found in that way, or the last reply was the
+  warning. That a lost file gets a move the warning, and not an error, is only tested.
 - Saving under a new name asks the system not to replace anything that's there.†
 - What ends up on the disk is only tested: that the snapshot's bytes are written, to the right file,
   that they open as the same game, and that they survive a crash or a second copy of the program.
@@ -232,7 +247,9 @@ src/audit.tests plays generated games and long seasons, and checks from the prin
 src/snapshot.tests leaves and reopens generated games after every line, and compares each reply with an
 unbroken game's. It also opens a file from the first release that could save. src/main.tests runs the
 program on a simulated disk, with kills, power cuts, disk faults and several copies at once, and covers
-each refusal. Scripts in test/ try real locks and kills, and time a game of 500 days and 50 words.
+each refusal. It also takes the file away in generated sittings, and at each step of a move, and checks
+the warnings, the rescued file and the exit code. Scripts in test/ try real locks, kills and lost files,
+and time a game of 500 days and 50 words.
 
 src/game.tests checks that a mended game goes on as if its word had always been spelled right.
 

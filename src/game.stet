@@ -57,6 +57,9 @@ pub fn Game.reopening(self) -> List<Text> {
 }
 
 pub fn Game.reply(edit self, line: [u8]) -> List<Text> uses nothing {
+  // Leaving isn't a move, so there's nothing to write.
+  claim if @is_over and not old @is_over { identical(@snapshot(), (old self).snapshot()) }
+
   var page = Page(@has_swatches)
   parsed = command.parse(line) catch mistake {
     page.say(mistake.message)

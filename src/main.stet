@@ -33,10 +33,8 @@ fn main() -> u8 {
       io.Error(failure) => Log.line("shepherds: {failure}")
     }
 
-    return 1
+    1
   }
-
-  0
 }
 
 fn has_swatches(choice: Swatches) -> Bool {
@@ -47,14 +45,19 @@ fn has_swatches(choice: Swatches) -> Bool {
   }
 }
 
-fn play(options: Options) {
+// Returns the exit code.
+fn play(options: Options) -> u8 {
   (begun, opening) = Sitting.begin(options.save, options.seed, has_swatches(options.color))
   print(opening)
   var current = begun, input = io.stdin()
   while not current.game.is_over {
-    // The end of the input is the player going home.
-    print(current.reply(input.read_line() else copy "quit".bytes))
+    line = input.read_line() else break
+    print(current.reply(line))
   }
+
+  // The end of the input is the player going home, which may take a second `quit`.
+  while not current.game.is_over { print(current.reply("quit")) }
+  if current.is_abandoned { 1 } else { 0 }
 }
 
 // A blank line ends each reply.

@@ -63,15 +63,21 @@ pub fn SaveFile.write(edit self, take contents: List<u8>) {
 
   claim before Disk.publish(_, _, _) { io.File.lock returned _ and io.File.sync returned _ }
   claim before Disk.publish(_, _, _) {
-    is_at returned true and any io.File.read_all(_, _) returned found { found == old @contents }
+    after io.File.sync returned _ {
+      is_at returned true and any io.File.read_all(_, _) returned found { found == old @contents }
+    }
   }
 
   if contents == @contents { return }
+  @check(path_of(@name))  // No draft is made for a file that isn't the game's own.
   path = file_details.resolve_link(path_of(@name))
   file = with_draft(path, :writable, contents, draft => {
     @check(path)
     publish(draft)
-  })
+  }) catch e {
+    @check(path)  // The failure may come from whatever has just taken the name.
+    fail e
+  }
 
   io.sync_parent(path)
   (@file, @contents) = (file, contents)

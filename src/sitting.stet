@@ -6,10 +6,18 @@ import ./page { Page }
 import ./save_file { SaveFile }
 import ./snapshot
 
-pub type Sitting { pub readonly game: Game, file: SaveFile? = none }
+pub type Sitting {
+  pub readonly game: Game,
+  file: SaveFile? = none,
+  has_just_warned: Bool = false,            // The last reply said that the game is no longer kept.
+  pub readonly is_abandoned: Bool = false,  // The player has left it like that.
+}
 
 // Why a game can't be opened, or can't go on.
 pub data Trouble { name: Text, reason: Text }
+
+// A line wasn't carried out, because the file of this name is no longer the game's own.
+data Lost { name: Text }
 
 // Returns the sitting and the lines that it opens with. If `name` is given, the game is kept there.
 pub fn Sitting.begin(name: Str?, seed: u64?, has_swatches: Bool) -> (Sitting, List<Text>) {
@@ -58,8 +66,11 @@ fn new_game(seed: u64?, has_swatches: Bool) -> Game {
 
 // A move's reply is only given once the move is in the file.
 pub fn Sitting.reply(edit self, line: [u8]) -> List<Text> {
+  proved require not @game.is_over
   claim if succeeds {
-    @is_up_to_date() or (identical(@game, old @game) and @file?.contents == old @file?.contents)
+    @is_up_to_date()
+      or (identical(@game.snapshot(), (old @game).snapshot())
+        and @file?.contents == old @file?.contents)
   }
 
   claim if old @file is not none { @file is not none }
@@ -70,6 +81,28 @@ pub fn Sitting.reply(edit self, line: [u8]) -> List<Text> {
       or (old @file is some(file) and file.name == told and has_found(file))
   }
 
+  // A line that gets the warning changes nothing, and doesn't end the game.
+  claim if warning called { succeeds and identical(@game, old @game) }
+
+  // Nobody leaves a lost game unless the last reply was the warning.
+  claim if succeeds and @game.is_over and old @file is some(file) {
+    has_found(file) or (old @has_just_warned and @is_abandoned)
+  }
+
+  claim if succeeds and @has_just_warned {
+    warning called or (old @has_just_warned and result.is_empty())
+  }
+
+  reply = @answer(line) catch Lost(lost) {
+    @has_just_warned = true
+    return warning(lost.name)
+  }
+
+  if not reply.is_empty() { @has_just_warned = false }
+  reply
+}
+
+fn Sitting.answer(edit self, line: [u8]) -> List<Text> {
   if command.file_to_save(line) is some(name) {
     if @file is some(file) and (name.is_empty() or name == file.name) {
       return if file.is_own() { kept(file.name) } else { @save_as(file.name) }
@@ -78,13 +111,22 @@ pub fn Sitting.reply(edit self, line: [u8]) -> List<Text> {
     if not name.is_empty() { return @save_as(name) }
   }
 
-  reply = @game.reply(line)
-  if edit @file is some(file) {
-    file.write(snapshot.encode(@game.snapshot())) catch e {
+  edit file = @file else return @game.reply(line)
+
+  // The line is tried on a copy, so that one that's refused leaves no trace.
+  var next = copy @game
+  reply = next.reply(line)
+  if not next.is_over {
+    file.write(snapshot.encode(next.snapshot())) catch e {
+      if e.reason is :changed | :missing { fail Lost { name: file.name } }
       fail Trouble { name: file.name, reason: "the move can't be written: {explain(e)}" }
     }
+  } else if not file.is_own() {
+    if not @has_just_warned { fail Lost { name: file.name } }
+    @is_abandoned = true
   }
 
+  @game = next
   reply
 }
 
@@ -127,6 +169,10 @@ fn explain(failure: io.Error) -> Text {
 
 fn kept(name: Str) -> List<Text> {
   prose("This game is kept in {name}. Come back to it with --save.")
+}
+
+fn warning(name: Str) -> List<Text> {
+  prose("This game is no longer kept in {name}. Use save FILE to keep it.")
 }
 
 fn prose(text: Str) -> List<Text> {

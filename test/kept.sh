@@ -26,3 +26,34 @@ kill -9 $game
 "$PROGRAM" --save valley < /dev/null > out
 grep -q '^Welcome back. It is day 2.$' out
 wait $game || true
+
+# rescue COMMAND runs the command on a running game's file, and then saves the game as spring.
+rescue() {
+  mkdir lost && cd lost && mkfifo keys replies
+  "$PROGRAM" --seed 1 --save valley < keys > replies 2> errors &
+  game=$!
+  exec 3> keys 4< replies
+  echo evening >&3
+  while read -r line <&4 && test "$line" != "DAY 2"; do :; done
+  sh -c "$1"
+  before=$(ls -il valley 2>&1 || true)
+
+  printf 'evening\nflock\nquit\nsave spring\nevening\n' >&3
+  exec 3>&-
+  test "$(grep -c '^This game is no longer kept in valley\. ' <&4)" = 2
+  wait $game
+  test ! -s errors
+  test "$(ls -il valley 2>&1)" = "$before"
+  printf 'evening\nevening\n' | "$PROGRAM" --seed 1 --save unbroken > out
+  cmp spring unbroken
+  cd .. && rm -r lost
+}
+
+rescue 'rm valley'
+rescue 'mv valley moved'
+rescue 'cp valley twin && mv twin valley'
+rescue 'echo mine > valley'
+rescue 'printf mine | dd of=valley conv=notrunc 2> /dev/null'
+rescue 'dd of=valley bs=1 seek=100G count=0 2> /dev/null'
+rescue 'rm valley && mkfifo valley'
+rescue 'rm valley && ln -s valley valley'
