@@ -130,6 +130,38 @@ test "a file's name is printed as it was typed, and wraps like other prose" with
   })
 }
 
+const control_hint = "A file's name can't have an arrow key or other control character in it."
+
+test "save refuses a name with an arrow key in it, and changes nothing" with scenarios {
+  with_program(() => {
+    process = start_command("--seed 1")
+    for line in ["name Gussie ember", "ask Ada for ember"] { _ = say(process, line) }
+    expect say(process, "save vallet\u{1b}[Dy") == control_hint and file_names().is_empty()
+    expect say(process, "save") == "Say it like this: save FILE"
+    expect say(process, "save valley") == kept("valley")
+    for name in ["spring\tday", "a\u{7f}b", "a\u{9b}Db", "a\u{0}b"] {
+      expect say(process, "save {name}") == control_hint
+    }
+
+    for line in ["save", "save \tvalley\t\r"] { expect say(process, line) == kept("valley") }
+    expect say(process, "yes") == "Ada nods. \"Gussie is *ember*. I'll remember.\""
+    expect say(process, "save vallée d’or") == kept("vallée d’or")
+    expect file_names() == ["valley", "vallée d’or"]
+  })
+}
+
+test "--save takes a name that save would refuse, and the game can be kept there" with scenarios {
+  with_program(() => {
+    name = "vallet\u{1b}[Dy"
+    expect sit("--save '{name}'", ["evening"])[4] == kept(name)
+    process = start_command("--save '{name}'")
+    expect say(process, "save {name}") == control_hint
+    expect say(process, "save") == kept(name)
+    lose(name, :removed)
+    expect say(process, "save") == kept(name) and day_in(name) == 2
+  })
+}
+
 test "a move that can't be written gets no reply, and ends the game" with scenarios {
   with_program(() => {
     process = start_command("")
