@@ -150,6 +150,18 @@ test "save refuses a name with an arrow key in it, and changes nothing" with sce
   })
 }
 
+test "save refuses each control character, and takes the characters around them" with scenarios {
+  with_program(() => {
+    process = start_command("")
+    for code in 0..=0xa1 {
+      name = "a{Char(u8(code))}b"
+      if name.contains("\n") or name.contains("/") { continue }
+      is_control = code <= 0x1f or 0x7f <= code <= 0x9f
+      expect say(process, "save {name}") == if is_control { control_hint } else { kept(name) }
+    }
+  })
+}
+
 test "--save takes a name that save would refuse, and the game can be kept there" with scenarios {
   with_program(() => {
     name = "vallet\u{1b}[Dy"

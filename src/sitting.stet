@@ -81,6 +81,9 @@ pub fn Sitting.reply(edit self, line: [u8]) -> List<Text> {
       or (old @file is some(file) and file.name == told and has_found(file))
   }
 
+  // No line gives a file a name with a control character. Only `--save` can have done that.
+  claim before SaveFile.create(name, _) { not name.has_controls() or old @file?.name == name }
+
   // A line that gets the warning changes nothing, and doesn't end the game.
   claim if warning called { succeeds and identical(@game, old @game) }
 
