@@ -2,6 +2,7 @@
 
 ## Open questions
 - **Is a game still kept if its file can't be looked at?** The ticket doesn't say. If a folder on the way has been closed to me, the file may have gone, so it counts as lost (rule 15). If the disk itself fails the look, a move ends the program as any unwritable one does, but `save` and `quit` act as if the file were lost.
+- **Should `save` alone make a lost file again if `--save` gave it a name with a control character?** The ticket has it act as `save FILE` does, which refuses such a name, but also says that it keeps the game if the name is free. It keeps the game, since I chose that name outside the game and typed no FILE. Typing the name after `save` is refused, even while it's the game's own.
 
 ## Rules that must always hold
 1. A shepherd never uses a word that they haven't heard or coined.

@@ -85,7 +85,8 @@ again. Words are never merged: if two would end up spelled alike, you're told, a
 ## Keeping a game
 
 `save FILE` keeps the game in a new file, and each later move is on the disk before you see its reply.
-FILE is the rest of the line, and no shell reads it, so quotes and `~` are part of the name. Saving
+FILE is the rest of the line, and no shell reads it, so quotes and `~` are part of the name. A name
+with an arrow key or other control character in it is refused, though `--save` takes any name. Saving
 under another name carries on there, and leaves the old file as it was, to be played another way.
 
     tmp/main --save valley
@@ -224,6 +225,7 @@ that they share with the code, such as `Flock.sheep` and `Remark.coinage`.
 - A line that gets the "no longer kept" warning changes nothing in the game, and doesn't end it. You
   can't `quit` a kept game unless its file has just been found in that way, or the last reply was the
   warning. That a lost file gets a move the warning, and not an error, is only tested.
+- `save` makes no file with a control character in its name, unless the game already had that name.
 - Saving under a new name asks the system not to replace anything that's there.†
 - What ends up on the disk is only tested: that the snapshot's bytes are written, to the right file,
   that they open as the same game, and that they survive a crash or a second copy of the program.

@@ -107,6 +107,10 @@ pub fn Sitting.reply(edit self, line: [u8]) -> List<Text> {
 
 fn Sitting.answer(edit self, line: [u8]) -> List<Text> {
   if command.file_to_save(line) is some(name) {
+    if name.has_controls() {
+      return prose("A file's name can't have an arrow key or other control character in it.")
+    }
+
     if @file is some(file) and (name.is_empty() or name == file.name) {
       return if file.is_own() { kept(file.name) } else { @save_as(file.name) }
     }
