@@ -20,6 +20,20 @@ test "a word may be typed with a curly apostrophe, or a Turkish capital" {
     == "Ada brings Hob (orange). \"There. That's *{plain}* as I was taught it.\""
 }
 
+test "an unfinished tell gets a hint, teaches nothing, and leaves a yes or a no waiting" {
+  lines = ["name Gussie ember", "ask Ada for ember", "tell Ada Gussie is", "TELL Cora, Pip IS "]
+  expect last_reply(lines[..each(3, 4)]) == "Say it like this: tell SHEPHERD SHEEP WORD"
+  expect last_reply(lines + ["recall Ada"]) == "Ada thinks. \"I know *ember*.\""
+  expect last_reply(lines + ["recall Cora"]) == "Cora thinks. \"I've no words for color yet.\""
+  expect last_reply(lines + ["no Hob"]).starts_with("Ada lets Gussie go.")
+}
+
+test "the word is can still be taught" {
+  line = each("tell Ada Gussie is is", "tell Ada Gussie *is*", "name Gussie is")
+  expect last_reply([line, "ask Ada for is"])
+    == "Ada brings Gussie (red). \"There. That's *is* as I was taught it.\""
+}
+
 test "a shepherd recalls each fleece as it was when they saw it" {
   expect last_reply([
     "name gussie ember", "bump gussie pip", "tell ada hob ember", "recall ada ember",
