@@ -23,6 +23,32 @@ test "any line is a command, a blank or a mistake" (line: List<u8>) {
   _ = parse(line) catch mistake { expect not mistake.message.is_empty() }
 }
 
+test "a line that's cut short at a word is a mistake, unless the rest was optional" {
+  whole = each(
+    "name hob ember",
+    "tell ada hob ember",
+    "tell ada hob is ember",
+    "ask ada ember",
+    "ask ada for ember",
+    "ask all for ember",
+    "no i meant hob",
+    "describe hob",
+    "recall ada ember",
+    "bump hob pip",
+    "dictionary ember",
+    "respell embr ember",
+  )
+  expect parse(whole) is not none
+
+  words = whole.words().list()
+  line = words[..each(1..words.size)].join(" ")
+  if ["no", "recall ada", "dictionary"].has(line) {
+    expect parse(line) is some(:no(none) | :recall(_, none) | :dictionary(none))
+  } else {
+    expect parse(line) fails Mistake { .. }
+  }
+}
+
 test "every letter that has a capital makes the same word in either case" {
   for code in 0..=0x10ffff {
     letter = Char.of(u32(code)) else continue
