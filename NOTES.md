@@ -26,6 +26,7 @@
 - Commands and names ignore case, apart from a file's name. A word is letters in any script, which single hyphens or apostrophes may join. Typographic ones, as in d’or, count as the plain ones.
 - Two spellings are one word if they're alike in lower case, and the dictionary is in Unicode's order. README.md gives the limits of both.
 - A mistaken line gets a hint and changes nothing. A blank line gets no reply, and the end of the input counts as `quit`.
+- `tell Ada Gussie is` is unfinished, and so a mistake, as `ask Ada for` is. The word *is* is taught by `tell Ada Gussie is is`, `tell Ada Gussie *is*` or `name Gussie is`.
 - Shepherds start with no color words, and never forget a word, though its spelling may change.
 - A shepherd "uses" a word from the moment that they are shown a sheep for it, or coin it. Being asked for a strange word teaches them nothing, and they don't repeat it.
 - A word applies as far from its heart as its furthest example, and at least 20. Distance is a straight line through the three dyes. It is rounded down before it meets a limit such as this one, so 20.9 is no dispute, but not when sheep or rows are compared. Averages are rounded down.

@@ -66,6 +66,7 @@ pub fn parse(line: [u8]) -> Command? {
   match (verb, words[1..]) {
     (:flock, []) => :flock
     (:name, [sheep, said]) => :name(sheep_named(sheep), word_from(said))
+    (:tell, [_, _, "is"]) => fail misuse(verb)
     (:tell, [who, sheep, said]) | (:tell, [who, sheep, "is", said]) =>
       :tell(shepherd_named(who), sheep_named(sheep), word_from(said))
     (:ask, [_, "for"]) => fail misuse(verb)
