@@ -125,6 +125,13 @@ test "everyone describes a sheep in their own words" {
     """
 }
 
+test "Bram greets a new word without an article" {
+  lines = ["name Gussie ember", "name Pip dusk", "name Otto fox", "evening", "evening", "evening"]
+  expect last_reply(lines)
+    .lines()
+    .has("  Cora: \"Otto is *eel-fox*.\" Bram: \"So there's *eel-fox* now, is there?\"")
+}
+
 test "the dictionary gives each hill's meaning, and notes where they differ" {
   lines = ["name gussie ember", "tell finn quill ember", "name lark butter", "dictionary"]
   expect last_reply(lines) == """
