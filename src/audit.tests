@@ -173,6 +173,11 @@ fn Audit.listen(edit self, line: Str, is_pointing: Bool = false) {
     }
 
     for word in words { expect @heard.has((who, word)) }
+
+    // Spelling can't settle "a" or "an", so neither may come just before a color word.
+    for article in ["a", "an"] {
+      expect not " {parts[at]}".lower_ascii().contains(" {article} *")
+    }
   }
 }
 
