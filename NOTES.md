@@ -23,6 +23,7 @@
 
 ## Other rules
 - "A word" means a color word. The rest of a shepherd's speech is plain English that names no color. The narrator does name colors, for the player's eyes only.
+- No shepherd puts "a" or "an" just before a color word, since its spelling can't settle which.
 - Commands and names ignore case, apart from a file's name. A word is letters in any script, which single hyphens or apostrophes may join. Typographic ones, as in d’or, count as the plain ones.
 - Two spellings are one word if they're alike in lower case, and the dictionary is in Unicode's order. README.md gives the limits of both.
 - A mistaken line gets a hint and changes nothing. A blank line gets no reply, and the end of the input counts as `quit`.

@@ -238,7 +238,7 @@ checks, and running out of memory, aren't covered.
 ## What's only tested
 
 src/audit.tests plays generated games and long seasons, and checks from the printed replies alone:
-- that each color word spoken was heard or coined by its speaker
+- that each color word spoken was heard or coined by its speaker, with no "a" or "an" just before it
 - that each sheep that a shepherd recalls is one that they saw for that word, as it was that day
 - that each fetch follows from what the shepherd recalls, and a refused sheep doesn't come back
 - that a sheep shown to a puzzled shepherd goes to that shepherd

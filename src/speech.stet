@@ -114,7 +114,7 @@ fn show_exchange(edit page: Page, exchange: Exchange) {
 fn echo(name: ShepherdName, word: Text) -> Text {
   match name {
     :ada => "I shall add {word} to my list."
-    :bram => "So there's a {word} now, is there?"
+    :bram => "So there's {word} now, is there?"
     :cora => "Oh, {word}! I like that."
     :dunn => "Hm. {word}."
     :edda => "We managed without {word} before."
