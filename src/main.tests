@@ -388,14 +388,14 @@ test "whatever becomes of its file, a game is never lost unawares, and harms no 
   set_time_limit(120s)
   with_program(() => {
     process = start_command("--seed 1 --save valley")
-    var owed = Owed {}, others = Map<Text, List<u8>?>()
+    var owed = Owed {}, others = Map<Text, List<u8>?>(), theirs: List<u8>? = none
     owed.hear(process, "save", kept("valley"))
     for at, step in steps {
       match step {
         :play(line) => owed.hear(process, line.text, owed.reply(line.text))
         :lose(loss) => if owed.loss is none {
           lose(owed.name, loss)
-          owed.loss = loss
+          (owed.loss, theirs) = (loss, read_file_bytes(owed.name))
         }
         :move_back => if owed.loss == :moved {
           path = system.any_path(owed.name)
@@ -417,10 +417,8 @@ test "whatever becomes of its file, a game is never lost unawares, and harms no 
         }
       }
 
-      if owed.loss is none {
-        expect read_file_bytes(owed.name) == snapshot.encode(owed.game.snapshot())
-      }
-
+      expect read_file_bytes(owed.name)
+        == if owed.loss is none { snapshot.encode(owed.game.snapshot()) } else { theirs }
       if owed.game.is_over { break }
     }
 
