@@ -40,6 +40,99 @@ test "a pipe gets swatches only if it asks" with scenarios {
   })
 }
 
+test "a game opens with its flock, and reads nothing after quit" with scenarios {
+  with_program(() => {
+    expect sit("--seed 1", ["", "quit", "name Pip dusk"]).join("\n\n")
+      == """
+        SHEPHERDS' WORDS FOR COLOR (seed 1)
+
+        On these hills, sheep that bump together come away with mixed colors, and the
+        shepherds haven't a single word for any of them. Give them some. They will
+        stretch your words, splice them, and pass them along at the evening gate.
+
+        High Fell, kept by Ada and Bram
+          Gussie  red        red  95  yellow  10  blue   5
+          Hob     orange     red  70  yellow  90  blue   0
+          Juno    pink       red  45  yellow   0  blue  10
+          Kip     sky-blue   red  10  yellow   5  blue  55
+        Beckside, kept by Cora and Dunn
+          Lark    yellow     red   5  yellow  95  blue   0
+          Mabel   green      red   5  yellow  90  blue  80
+          Nib     white      red   5  yellow  10  blue   5
+          Otto    vermilion  red  85  yellow  55  blue  15
+        Far Moor, kept by Edda and Finn
+          Pip     blue       red   5  yellow   5  blue  95
+          Quill   purple     red  80  yellow   5  blue  85
+          Rolo    black      red  90  yellow  85  blue  90
+          Tuppy   sage       red  10  yellow  55  blue  45
+
+        To begin, try these in turn, with words of your own. Type help for the rest.
+          name Gussie ember
+          ask Bram for ember
+          describe Juno
+          evening
+
+        The dictionary is blank, since no fleece has been named.
+
+        You latch the gate and go home.
+        """
+        + "\n\n"
+  })
+}
+
+test "a line may have capitals, commas, tabs, stars and a carriage return" with scenarios {
+  with_program(() => {
+    lines = [
+      "NAME hob D’or\r",
+      "tell Cora, Pip is İnci",
+      "  ask\tAda *d'or*",
+      "No, I meant Lark",
+      "ask cora for INCI",
+      "yes",
+      "dictionary *D’OR*",
+    ]
+    expect sit("--seed 1", lines)[4..11].join("\n") == """
+      You call Hob (orange) *d'or*. Ada and Bram take a good look.
+      You call Pip (blue) *inci*. Cora takes a good look.
+      Ada brings Hob (orange). "There. That's *d'or* as I was taught it."
+      Ada lets Hob go. "So Lark is *d'or*, and Hob isn't. Well, well."
+      Cora brings Pip (blue). "Oh, that's a lovely *inci*!"
+      Cora nods. "Pip is *inci*. I'll remember."
+      *d'or* (coined by you on day 1, for Hob)
+        High Fell  yellow    5/95/0      used by Ada
+        High Fell  orange    70/90/0     used by Bram
+        Disputed: Bram has it redder than Ada.
+        Day 1: Ada brought Hob, but you meant Lark.
+      """
+  })
+}
+
+test "a swatch comes before each shade that's named, and keeps the columns in line" with scenarios {
+  with_program(() => {
+    lines = ["name Pip dusk", "ask Edda for dusk", "describe Pip", "recall Edda dusk"]
+    replies = sit("--seed 1 --color always", lines)
+    blue = "\u{1b}[38;2;43;97;204m██\u{1b}[0m blue"
+    expect replies[2].contains("\n  Pip     {blue}       red   5  yellow   5  blue  95\n")
+    expect replies[4..10].join("\n") == """
+      You call Pip ({blue}) *dusk*. Edda and Finn take a good look.
+      Edda brings Pip ({blue}). "I'd know *dusk* in a fog."
+      The shepherds gather round Pip ({blue}).
+        Ada: "I've no word for Pip."
+        Bram: "I've no word for Pip."
+        Cora: "I've no word for Pip."
+        Dunn: "I've no word for Pip."
+        Edda: "Pip is *dusk*."
+        Finn: "Pip is *dusk*."
+      Edda thinks back. "These were *dusk*, as they looked then."
+        day 1   Pip     {blue}      5/5/95      "You told me."
+      So Edda pictures {blue} (5/5/95).
+      A DICTIONARY OF THE HILL DIALECT, day 1
+      *dusk* (coined by you on day 1, for Pip)
+        Far Moor   {blue}      5/5/95      used by Edda and Finn
+      """
+  })
+}
+
 test "a seed repeats a game" with scenarios {
   with_program(() => {
     input = "name gussie ember\nname pip dusk\nevening\nevening\nevening\n"
