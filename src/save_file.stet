@@ -12,6 +12,9 @@ pub type SaveFile {
   file: io.File,                    // It holds the lock, which ends with the process.
 }
 
+// The name no longer leads to what this game left there.
+pub data Lost {}
+
 // Fails with `exists` if anything has the name.
 pub fn SaveFile.create(name: Str, take contents: List<u8>) -> SaveFile {
   claim if succeeds { result.contents == contents }
@@ -53,8 +56,7 @@ pub fn SaveFile.rehearse(self) {
   _ = with_draft(path, :writable, @contents, draft => discard(draft))
 }
 
-// The contents are on the disk when this returns. Fails with `changed` or `missing` if the name no
-// longer leads to what this game left there.
+// The contents are on the disk when this returns. Fails with `Lost`, or with the disk's own error.
 pub fn SaveFile.write(edit self, take contents: List<u8>) {
   claim if succeeds { @contents == contents }
   claim if succeeds and contents != old @contents {
@@ -69,6 +71,15 @@ pub fn SaveFile.write(edit self, take contents: List<u8>) {
   }
 
   if contents == @contents { return }
+  @file = @write_next(contents) catch io.Error { reason: :changed | :missing, .. } {
+    fail Lost {}  // It was changed or taken away in the middle of a step.
+  }
+
+  @contents = contents
+}
+
+// Returns the file that has taken this one's place.
+fn SaveFile.write_next(self, contents: [u8]) -> io.File {
   @check(path_of(@name))  // No draft is made for a file that isn't the game's own.
   path = file_details.resolve_link(path_of(@name))
   file = with_draft(path, :writable, contents, draft => {
@@ -80,16 +91,15 @@ pub fn SaveFile.write(edit self, take contents: List<u8>) {
   }
 
   io.sync_parent(path)
-  (@file, @contents) = (file, contents)
+  file
 }
 
-// Whether the name still leads to what this game left there. It's false if the disk won't say.
-pub fn SaveFile.is_own(self) -> Bool {
-  @check(path_of(@name)) catch _ { return false }
-  true
+// Fails with `Lost` unless the file is seen to be the game's own, so also if the disk won't say.
+pub fn SaveFile.confirm(self) {
+  @check(path_of(@name)) catch _ { fail Lost {} }
 }
 
-// Fails with `changed` unless the path leads to what this game left there.
+// Fails with `Lost` unless the path leads to what this game left there.
 fn SaveFile.check(self, path: Path) {
   is_there = is_at(@file, path) catch io.Error { reason: :missing | :invalid | :denied, .. } {
     false
@@ -97,7 +107,7 @@ fn SaveFile.check(self, path: Path) {
 
   // The size comes first, since the file may have been made too large to read.
   if not (is_there and @file.size() == @contents.size and @file.read_all() == @contents) {
-    fail @file.error(:changed)
+    fail Lost {}
   }
 }
 
@@ -111,11 +121,11 @@ fn is_at(file: io.File, path: Path) -> Bool {
 
 // Passes `finish` a hidden file beside `path`, which is locked and has the contents on the disk.
 // `io.save` won't do for this, since it can't hand back the file with a lock on it.
-fn with_draft(
+fn with_draft<E>(
   path: Path,
   overwrite: system.Overwrite,
   contents: [u8],
-  finish: fn(io.File) fails io.Error,
+  finish: fn(io.File) fails E | io.Error,
 ) -> io.File {
   file_details.with_parent(path, (folder, name) => {
     draft = io.File.of(new_draft(folder, name, overwrite), path.display())

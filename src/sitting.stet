@@ -3,7 +3,7 @@ import io
 import ./command
 import ./game { Game }
 import ./page { Page }
-import ./save_file { SaveFile }
+import ./save_file { Lost, SaveFile }
 import ./snapshot
 
 pub type Sitting {
@@ -15,9 +15,6 @@ pub type Sitting {
 
 // Why a game can't be opened, or can't go on.
 pub data Trouble { name: Text, reason: Text }
-
-// A line wasn't carried out, because the file of this name is no longer the game's own.
-data Lost { name: Text }
 
 // Returns the sitting and the lines that it opens with. If `name` is given, the game is kept there.
 pub fn Sitting.begin(name: Str?, seed: u64?, has_swatches: Bool) -> (Sitting, List<Text>) {
@@ -96,23 +93,21 @@ pub fn Sitting.reply(edit self, line: [u8]) -> List<Text> {
     warning called or (old @has_just_warned and result.is_empty())
   }
 
-  reply = @answer(line) catch Lost(lost) {
-    @has_just_warned = true
-    return warning(lost.name)
-  }
-
-  if not reply.is_empty() { @has_just_warned = false }
+  was_warned = replace(edit @has_just_warned, false)
+  reply = @answer(line, was_warned)
+  if reply.is_empty() { @has_just_warned = was_warned }
   reply
 }
 
-fn Sitting.answer(edit self, line: [u8]) -> List<Text> {
+fn Sitting.answer(edit self, line: [u8], was_warned: Bool) -> List<Text> {
   if command.file_to_save(line) is some(name) {
     if name.has_controls() {
       return prose("A file's name can't have an arrow key or other control character in it.")
     }
 
     if @file is some(file) and (name.is_empty() or name == file.name) {
-      return if file.is_own() { kept(file.name) } else { @save_as(file.name) }
+      file.confirm() catch Lost(_) { return @save_as(file.name) }
+      return kept(file.name)
     }
 
     if not name.is_empty() { return @save_as(name) }
@@ -125,16 +120,28 @@ fn Sitting.answer(edit self, line: [u8]) -> List<Text> {
   reply = next.reply(line)
   if not next.is_over {
     file.write(snapshot.encode(next.snapshot())) catch e {
-      if e.reason is :changed | :missing { fail Lost { name: file.name } }
-      fail Trouble { name: file.name, reason: "the move can't be written: {explain(e)}" }
+      match e {
+        Lost(_) => return @warn(file.name)
+        io.Error(failure) => fail Trouble {
+          name: file.name,
+          reason: "the move can't be written: {explain(failure)}",
+        }
+      }
     }
-  } else if not file.is_own() {
-    if not @has_just_warned { fail Lost { name: file.name } }
-    @is_abandoned = true
+  } else {
+    file.confirm() catch Lost(_) {
+      if not was_warned { return @warn(file.name) }
+      @is_abandoned = true
+    }
   }
 
   @game = next
   reply
+}
+
+fn Sitting.warn(edit self, name: Str) -> List<Text> {
+  @has_just_warned = true
+  warning(name)
 }
 
 spec fn Sitting.is_up_to_date(self) -> Bool {
@@ -169,6 +176,7 @@ fn Sitting.save_as(edit self, name: Str) -> List<Text> {
 fn explain(failure: io.Error) -> Text {
   match failure.reason {
     :busy => "that game is open in another running copy"
+    // A start gets this if something keeps rewriting the file while it's being read.
     :changed => "something else has changed the file"
     else => "{failure.reason}"
   }
