@@ -2,6 +2,7 @@
 // player would. It shares no code with the game's own working of them.
 import random
 import ./game { Game }
+import ./helpers { reply_to }
 import ./hills { Hill, SheepName, ShepherdName }
 
 table Sample | word: Str {
@@ -59,7 +60,7 @@ fn Audit.play(edit self, move: Move) {
 
 fn Audit.announce(edit self, line: Str, hearers: [ShepherdName], sheep: SheepName, word: Str) {
   for who in hearers { @show(who, sheep, word) }
-  expect shepherds_in(@game.reply(line).join(" ")) == hearers
+  expect shepherds_in(reply_to(edit @game, line).join(" ")) == hearers
 }
 
 fn Audit.show(edit self, who: ShepherdName, sheep: SheepName, word: Str) {
@@ -116,7 +117,7 @@ fn Audit.respell(edit self, from: Str, to: Str) {
     and Set.of(spellings).size == words.size
 
   before = copy self
-  reply = @game.reply("respell {from} {to}")
+  reply = reply_to(edit @game, "respell {from} {to}")
   expect reply[0].contains("is now spelled") == is_allowed
   expect @peek("flock") == before.peek("flock")
   if not is_allowed {
@@ -149,7 +150,7 @@ fn Audit.record_of(self, word: Str) -> List<Text> {
 // If the shepherds are pointing at sheep, it also notes who sees which.
 fn Audit.listen(edit self, line: Str, is_pointing: Bool = false) {
   flock = if is_pointing { @flock() } else { [] }
-  reply = @game.reply(line)
+  reply = reply_to(edit @game, line)
   @check_puzzlement(reply)
   parts = reply.join(" ").split('"').map(part => part.words().list().join(" "))
   var speaker: ShepherdName? = none, speeches_at_gates: Int? = none
@@ -322,7 +323,7 @@ fn Audit.check_dictionary(edit self) {
 // The reply that a line would get, without playing it.
 fn Audit.peek(self, line: Str) -> List<Text> {
   var game = copy @game
-  game.reply(line)
+  reply_to(edit game, line)
 }
 
 fn Audit.flock(self) -> List<(Text, Dyes)> {

@@ -3,7 +3,10 @@ import unicode
 import ./hills { SheepName, ShepherdName }
 import ./word { Word }
 
-pub type Command =
+pub type Command = play(Action) | save(name: Text?) | quit
+
+// A move or a look, which the game answers whether or not it's kept in a file.
+pub type Action =
   | flock
   | name(SheepName, Word)
   | tell(ShepherdName, SheepName, Word)
@@ -18,7 +21,6 @@ pub type Command =
   | dictionary(Word?)
   | respell(from: Word, to: Word)
   | help
-  | quit
 
 // Why a line isn't a command, in words for the player.
 pub data Mistake { message: Text }
@@ -47,23 +49,26 @@ pub fn help_lines() -> List<Text> {
 
 const separators = ascii_set(" \t,")
 
-// If the line begins with `save`, returns the rest of it as it was typed, which may be empty.
-pub fn file_to_save(line: [u8]) -> Str? {
-  text = try line[line.skip(0, separators)..].utf8()
-  end = text.find_in(separators) else text.size
-  if text[..end].equals_no_case_ascii(Verb.save.name) { unicode.trim(text[end..]) } else { none }
-}
+// Returns none for a blank line.
+pub fn parse(line: [u8]) -> Command? uses nothing {
+  claim if succeeds and result is some(:play(:bump(a, b))) { a != b }
+  claim if succeeds and result is some(:save(some(name))) { not name.has_controls() }
 
-// Returns none for a blank line. `save` is the sitting's business, and only gets its hint here.
-pub fn parse(line: [u8]) -> Command? {
-  claim if succeeds and result is some(:bump(a, b)) { a != b }
-
-  text = plain_spelling(line.utf8() else fail Mistake { message: "That line isn't UTF-8 text." })
+  typed = line.utf8() else fail Mistake { message: "That line isn't UTF-8 text." }
+  text = plain_spelling(typed)
   words = text.split_in(separators).filter(word => not word.is_empty())
   verb = Verb.from_name(try words.first())
     else fail Mistake { message: "That isn't a command. Type help to see them." }
 
   match (verb, words[1..]) {
+    (:save, _) => :save(file_named(after_verb(typed)))
+    (:quit, []) => :quit
+    else => :play(parse_action(verb, words[1..]))
+  }
+}
+
+fn parse_action(verb: Verb, operands: [Str]) -> Action {
+  match (verb, operands) {
     (:flock, []) => :flock
     (:name, [sheep, said]) => :name(sheep_named(sheep), word_from(said))
     (:tell, [_, _, "is"]) => fail misuse(verb)
@@ -83,7 +88,6 @@ pub fn parse(line: [u8]) -> Command? {
     (:dictionary, [said]) => :dictionary(word_from(said))
     (:respell, [from, to]) => :respell(word_from(from), word_from(to))
     (:help, _) => :help
-    (:quit, []) => :quit
     else => fail misuse(verb)
   }
 }
@@ -98,13 +102,21 @@ fn plain_spelling(typed: Str) -> Text {
     .replace("\u{2019}", "'")
 }
 
+fn after_verb(typed: Str) -> Str {
+  command = typed[typed.skip(0, separators)..]
+  unicode.trim(command[(command.find_in(separators) else command.size)..])
+}
+
 fn misuse(verb: Verb) -> Mistake { Mistake { message: "Say it like this: {verb.usage}" } }
 
-fn parse_ask(who: Str, said: Word) -> Command {
+// The name after `save` may be left out only once the game has a file.
+pub fn unnamed_save() -> Mistake { misuse(:save) }
+
+fn parse_ask(who: Str, said: Word) -> Action {
   if who == "all" { :ask_everyone(said) } else { :ask(shepherd_named(who), said) }
 }
 
-fn parse_bump(a: SheepName, b: SheepName) -> Command {
+fn parse_bump(a: SheepName, b: SheepName) -> Action {
   if a == b { fail Mistake { message: "It takes two sheep to bump." } }
   :bump(a, b)
 }
@@ -119,6 +131,16 @@ fn shepherd_named(name: Str) -> ShepherdName {
   ShepherdName.from_name(name) else fail Mistake {
     message: "No shepherd has that name. They are {ShepherdName.all.map(it => it.title).join(", ")}.",
   }
+}
+
+fn file_named(name: Str) -> Text? {
+  if name.has_controls() {
+    fail Mistake {
+      message: "A file's name can't have an arrow key or other control character in it.",
+    }
+  }
+
+  if name.is_empty() { none } else { name }
 }
 
 // The stars that the game prints around a word may be typed too.

@@ -1,23 +1,24 @@
-expect parse(each("ask Ada for *Ember*", "ask ada ember")) == :ask(:ada, "ember")
-expect parse("ask all for ember") == :ask_everyone("ember")
-expect parse("tell ada hob is ember") == :tell(:ada, :hob, "ember")
+expect parse(each("ask Ada for *Ember*", "ask ada ember")) == :play(:ask(:ada, "ember"))
+expect parse("ask all for ember") == :play(:ask_everyone("ember"))
+expect parse("tell ada hob is ember") == :play(:tell(:ada, :hob, "ember"))
 expect parse(each("name hob 42", "name hob *", "ask hob for ember")) fails Mistake { .. }
-expect parse(each("no pip", "No, I meant Pip")) == :no(:pip)
-expect parse("  Bump HOB, pip ") == :bump(:hob, :pip)
+expect parse(each("no pip", "No, I meant Pip")) == :play(:no(:pip))
+expect parse("  Bump HOB, pip ") == :play(:bump(:hob, :pip))
 expect parse(" \t") is none
 expect parse("ask ada for") fails Mistake { message: "Say it like this: ask SHEPHERD for WORD" }
 expect parse("bump hob") fails Mistake { message: "Say it like this: bump SHEEP SHEEP" }
 expect parse("bump hob hob") fails Mistake { message: "It takes two sheep to bump." }
 expect parse("bump hob dolly") fails Mistake { .. }
-expect parse("RESPELL *Embr*, D’or") == :respell("embr", "d'or")
+expect parse("RESPELL *Embr*, D’or") == :play(:respell("embr", "d'or"))
 expect parse(each("respell embr 42", "respell embr- ember")) fails Mistake { .. }
 expect parse("shear hob") fails Mistake { .. }
 expect parse([0xff]) fails Mistake { message: "That line isn't UTF-8 text." }
 
-expect file_to_save(each("SAVE  Spring,  2 ", " save\tSpring,  2\u{3000}")) == "Spring,  2"
-expect file_to_save(each("save", "Save \t")) == "" and file_to_save("save, it") == ", it"
-expect file_to_save(each("", "saved it", "name hob save")) is none
-expect file_to_save(concat(["save ", [0xff]])) is none
+expect parse(each("SAVE  Spring,  2 ", " save\tSpring,  2\u{3000}")) == :save("Spring,  2")
+expect parse(each("save", "Save \t")) == :save(none) and parse("save, it") == :save(", it")
+expect parse("") is none and parse("name hob save") == :play(:name(:hob, "save"))
+expect parse("saved it") fails Mistake { message: "That isn't a command. Type help to see them." }
+expect parse(concat(["save ", [0xff]])) fails Mistake { message: "That line isn't UTF-8 text." }
 
 test "any line is a command, a blank or a mistake" (line: List<u8>) {
   _ = parse(line) catch mistake { expect not mistake.message.is_empty() }
@@ -43,7 +44,7 @@ test "a line that's cut short at a word is a mistake, unless the rest was option
   words = whole.words().list()
   line = words[..each(1..words.size)].join(" ")
   if ["no", "recall ada", "dictionary"].has(line) {
-    expect parse(line) is some(:no(none) | :recall(_, none) | :dictionary(none))
+    expect parse(line) is some(:play(:no(none) | :recall(_, none) | :dictionary(none)))
   } else {
     expect parse(line) fails Mistake { .. }
   }

@@ -1,5 +1,5 @@
-// Turns each line that the player types into the lines of a reply.
-import ./command { Command }
+// Carries out what the player does, and turns it into the lines of a reply.
+import ./command { Action }
 import ./errands { Errands }
 import ./hills { SheepName, ShepherdName }
 import ./narrator
@@ -56,27 +56,31 @@ pub fn Game.reopening(self) -> List<Text> {
   page.lines
 }
 
-pub fn Game.reply(edit self, line: [u8]) -> List<Text> uses nothing {
-  // Leaving isn't a move, so there's nothing to write.
-  claim if @is_over and not old @is_over { identical(@snapshot(), (old self).snapshot()) }
+pub fn Game.play(edit self, action: Action) -> List<Text> uses nothing {
+  proved require if action is :bump(a, b) { a != b }
+  claim @is_over == old @is_over
 
   var page = Page(@has_swatches)
-  parsed = command.parse(line) catch mistake {
-    page.say(mistake.message)
-    return page.lines
-  }
-
-  if parsed is some(order) {
-    @play(order, edit page) catch misstep { page.say(misstep.message) }
-  }
-
+  @carry_out(action, edit page) catch misstep { page.say(misstep.message) }
   page.lines
 }
 
-fn Game.play(edit self, order: Command, edit page: Page) {
-  proved require if order is :bump(a, b) { a != b }
+pub fn Game.quit(edit self) -> List<Text> uses nothing {
+  // Leaving isn't a move, so there's nothing to write.
+  claim identical(@snapshot(), (old self).snapshot())
 
-  match order {
+  var page = Page(@has_swatches)
+  printer.show_dictionary(edit page, @valley)
+  page.line("")
+  page.say("You latch the gate and go home.")
+  @is_over = true
+  page.lines
+}
+
+fn Game.carry_out(edit self, action: Action, edit page: Page) {
+  proved require if action is :bump(a, b) { a != b }
+
+  match action {
     :flock => @show_flock(edit page)
     :name(sheep, word) => @report_naming(@valley.name(sheep, word), sheep, word, edit page)
     :tell(name, sheep, word) => {
@@ -107,12 +111,6 @@ fn Game.play(edit self, order: Command, edit page: Page) {
     :dictionary(some(word)) => printer.show_word(edit page, @valley, word)
     :respell(from, to) => @respell(from, to, edit page)
     :help => for line in command.help_lines() { page.line(line) }
-    :quit => {
-      printer.show_dictionary(edit page, @valley)
-      page.line("")
-      page.say("You latch the gate and go home.")
-      @is_over = true
-    }
   }
 }
 

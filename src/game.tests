@@ -1,7 +1,9 @@
+import ./helpers { reply_to }
+
 // Plays the lines in a new game, and returns the reply to the last.
 fn last_reply(lines: [Str]) -> Text {
   var game = Game(seed: 1, has_swatches: false), reply = List<Text>()
-  for line in lines { reply = game.reply(line) }
+  for line in lines { reply = reply_to(edit game, line) }
   reply.join("\n")
 }
 
@@ -242,38 +244,39 @@ test "a compound is credited to the first who coined it" {
 
 test "the morning's errand is scored, unless the player points" {
   var game = Game(seed: 1, has_swatches: false)
-  for line in ["name gussie ember", "name kip dusk"] { _ = game.reply(line) }
-  expect game.reply("evening").any(line => line.starts_with("Errand: the weaver wants"))
+  for line in ["name gussie ember", "name kip dusk"] { _ = reply_to(edit game, line) }
+  expect reply_to(edit game, "evening").any(line => line.starts_with("Errand: the weaver wants"))
   errand = game.errands.current else panic("there's an errand")
   (who, sheep) = (errand.shepherd.name, errand.sheep.name)
 
   var honest = copy game
-  expect honest.reply("ask {who} for nonesuch").last()
+  expect reply_to(edit honest, "ask {who} for nonesuch").last()
     == "The weaver goes home without her wool. Errands done: 0 of 1."
-  expect game.reply(each("tell {who} {sheep} this", "describe {sheep}")).last()
+  expect reply_to(edit game, each("tell {who} {sheep} this", "describe {sheep}")).last()
     == "That was pointing, so today's errand is off."
 }
 
 test "asking everyone decides the errand, and naming its sheep on its shepherd's hill spoils it" {
   var game = Game(seed: 1, has_swatches: false)
-  for line in ["name gussie ember", "name kip dusk", "evening"] { _ = game.reply(line) }
+  for line in ["name gussie ember", "name kip dusk", "evening"] { _ = reply_to(edit game, line) }
   errand = game.errands.current else panic("there's an errand")
   expect game.valley.flock.sheep(errand.sheep).hill == errand.shepherd.hill
 
   var honest = copy game
-  expect honest.reply("ask all for nonesuch").count(line => line.ends_with("0 of 1.")) == 1
-  expect game.reply("name {errand.sheep.name} this").last()
+  expect reply_to(edit honest, "ask all for nonesuch").count(line => line.ends_with("0 of 1.")) == 1
+  expect reply_to(edit game, "name {errand.sheep.name} this").last()
     == "That was pointing, so today's errand is off."
 }
 
 test "a mistake or a look changes nothing, even while a yes or a no is awaited" {
   var game = Game(seed: 1, has_swatches: false)
   for line in ["name gussie ember", "name kip dusk", "evening", "ask ada for ember"] {
-    _ = game.reply(line)
+    _ = reply_to(edit game, line)
   }
 
   var other = copy game
-  _ = other.reply(
+  _ = reply_to(
+    edit other,
     each(
       "",
       "baa",
@@ -288,10 +291,10 @@ test "a mistake or a look changes nothing, even while a yes or a no is awaited" 
       "flock",
       "recall ada ember",
       "dictionary",
-    )
+    ),
   )
   for line in ["no hob", "recall ada ember", "evening", "quit"] {
-    expect other.reply(line) == game.reply(line)
+    expect reply_to(edit other, line) == reply_to(edit game, line)
   }
 }
 
@@ -309,13 +312,13 @@ test "the opening gives the seed, and the player goes home with the dictionary" 
 
 test "an errand is done when its shepherd brings its sheep" {
   var game = Game(seed: 1, has_swatches: false)
-  for line in ["name gussie ember", "name kip dusk", "evening"] { _ = game.reply(line) }
+  for line in ["name gussie ember", "name kip dusk", "evening"] { _ = reply_to(edit game, line) }
   errand = game.errands.current else panic("there's an errand")
   shepherd = game.valley.shepherd(errand.shepherd)
   words = shepherd.senses.keys()
   word = words.first_where(it => shepherd.fetch(it, game.valley.flock)?.sheep.name == errand.sheep)
     else panic("an errand can always be done")
-  expect game.reply("ask {errand.shepherd.name} for {word}").last()
+  expect reply_to(edit game, "ask {errand.shepherd.name} for {word}").last()
     == "The weaver is delighted. Errands done: 1 of 1."
 }
 
@@ -328,7 +331,7 @@ test "the morning tells of just the sheep that changed hills, and where they wen
   var game = Game(seed, has_swatches: false)
   for _ in 0..10 {
     before = copy game.valley.flock
-    story = game.reply("evening").first_where(line => line.contains(" strays to ")) else ""
+    story = reply_to(edit game, "evening").first_where(line => line.contains(" strays to ")) else ""
     moved = game.valley.flock.everyone().filter(it => it.hill != before.sheep(it.name).hill)
     expect moved.size == if story.is_empty() { 0 } else { 2 }
     for sheep in moved {
@@ -463,11 +466,11 @@ test "a respelling that would make two words one is refused, even if nobody know
   )
   var game = Game(seed: 1, has_swatches: false)
   for line in ["name gussie embr", "name lark {one}", "name pip {other}", "ask ada for embr"] {
-    _ = game.reply(line)
+    _ = reply_to(edit game, line)
   }
 
   before = snapshot.encode(game.snapshot())
-  expect game.reply("respell embr ember").join("\n") == hint
+  expect reply_to(edit game, "respell embr ember").join("\n") == hint
   expect snapshot.encode(game.snapshot()) == before
 }
 
@@ -491,10 +494,12 @@ test "a mended game goes on as if the word had always been spelled right" (seed:
   ]
   var right = Game(seed, has_swatches: false), mended = copy right
   for line in ["name gussie ember", "name pip dusk", "name lark butter"] + day + day + day {
-    _ = right.reply(line)
-    _ = mended.reply(line.replace("ember", "ambr"))
+    _ = reply_to(edit right, line)
+    _ = reply_to(edit mended, line.replace("ember", "ambr"))
   }
 
-  _ = mended.reply("respell ambr ember")
-  for line in day + day + ["quit"] { expect mended.reply(line) == right.reply(line) }
+  _ = reply_to(edit mended, "respell ambr ember")
+  for line in day + day + ["quit"] {
+    expect reply_to(edit mended, line) == reply_to(edit right, line)
+  }
 }

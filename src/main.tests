@@ -8,6 +8,7 @@ import server/scenarios {
   main_host, read_file, read_file_bytes, run_command, set_disk_fault, start_command, write_file,
 }
 import ./game { Game }
+import ./helpers { reply_to }
 import ./snapshot
 
 fn with_program(scene: fn()) { scenarios.run(main, autostart: false, scene) }
@@ -462,7 +463,7 @@ type Owed {
 
 fn Owed.reply(edit self, line: Str) -> Text {
   var tried = copy @game
-  reply = tried.reply(line).join("\n")
+  reply = reply_to(edit tried, line).join("\n")
   is_move = snapshot.encode(tried.snapshot()) != snapshot.encode(@game.snapshot())
   is_sudden_exit = line == "quit" and @last_reply != warning(@name)
   if @loss is not none and (is_move or is_sudden_exit) { return warning(@name) }
@@ -707,7 +708,7 @@ fn files_after(moves: [Str]) -> List<List<u8>> {
   var game = Game(seed: 1, has_swatches: false), files = List<List<u8>>()
   files.push(snapshot.encode(game.snapshot()))
   for move in moves {
-    _ = game.reply(move)
+    _ = reply_to(edit game, move)
     files.push(snapshot.encode(game.snapshot()))
   }
 

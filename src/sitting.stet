@@ -1,6 +1,6 @@
 // One run of the program: a game, and the file that it's kept in, if there is one.
 import io
-import ./command
+import ./command { Action }
 import ./game { Game }
 import ./page { Page }
 import ./save_file { Lost, SaveFile }
@@ -16,6 +16,8 @@ pub type Sitting {
 // Why a game can't be opened, or can't go on.
 pub data Trouble { name: Text, reason: Text }
 
+pub fn Sitting.unkept(take game: Game) -> Sitting { Sitting { game } }
+
 // Returns the sitting and the lines that it opens with. If `name` is given, the game is kept there.
 pub fn Sitting.begin(name: Str?, seed: u64?, has_swatches: Bool) -> (Sitting, List<Text>) {
   claim if succeeds { (result.0.file is none) == (name is none) }
@@ -29,7 +31,7 @@ pub fn Sitting.begin(name: Str?, seed: u64?, has_swatches: Bool) -> (Sitting, Li
 
   game = new_game(seed, has_swatches)
   opening = game.opening()
-  (Sitting { game }, opening)
+  (Sitting.unkept(game), opening)
 }
 
 fn begin_kept(name: Str, seed: u64?, has_swatches: Bool) -> (Sitting, List<Text>) {
@@ -93,50 +95,73 @@ pub fn Sitting.reply(edit self, line: [u8]) -> List<Text> {
     warning called or (old @has_just_warned and result.is_empty())
   }
 
+  parsed = command.parse(line) catch mistake {
+    @has_just_warned = false
+    return prose(mistake.message)
+  }
+
+  order = parsed else return []  // A blank line has no reply, so a warning stays the last.
   was_warned = replace(edit @has_just_warned, false)
-  reply = @answer(line, was_warned)
-  if reply.is_empty() { @has_just_warned = was_warned }
+  match order {
+    :play(action) => @play(action)
+    :save(name) => @save(name)
+    :quit => @quit(was_warned)
+  }
+}
+
+fn Sitting.play(edit self, action: Action) -> List<Text> {
+  proved require if action is :bump(a, b) { a != b }
+
+  edit file = @file else return @game.play(action)
+
+  // It's tried on a copy, so that a move that's refused leaves no trace.
+  var next = copy @game
+  reply = next.play(action)
+  file.write(snapshot.encode(next.snapshot())) catch e {
+    match e {
+      Lost(_) => return @warn(file.name)
+      io.Error(failure) => fail Trouble {
+        name: file.name,
+        reason: "the move can't be written: {explain(failure)}",
+      }
+    }
+  }
+
+  @game = next
   reply
 }
 
-fn Sitting.answer(edit self, line: [u8], was_warned: Bool) -> List<Text> {
-  if command.file_to_save(line) is some(name) {
-    if name.has_controls() {
-      return prose("A file's name can't have an arrow key or other control character in it.")
-    }
-
-    if @file is some(file) and (name.is_empty() or name == file.name) {
-      file.confirm() catch Lost(_) { return @save_as(file.name) }
-      return kept(file.name)
-    }
-
-    if not name.is_empty() { return @save_as(name) }
+fn Sitting.save(edit self, given: Text?) -> List<Text> {
+  name = given else @file?.name else return prose(command.unnamed_save().message)
+  if @file is some(file) and file.name == name {
+    file.confirm() catch Lost(_) { return @save_as(name) }
+    return kept(name)
   }
 
-  edit file = @file else return @game.reply(line)
+  @save_as(name)
+}
 
-  // The line is tried on a copy, so that one that's refused leaves no trace.
-  var next = copy @game
-  reply = next.reply(line)
-  if not next.is_over {
-    file.write(snapshot.encode(next.snapshot())) catch e {
-      match e {
-        Lost(_) => return @warn(file.name)
-        io.Error(failure) => fail Trouble {
-          name: file.name,
-          reason: "the move can't be written: {explain(failure)}",
-        }
-      }
+fn Sitting.save_as(edit self, name: Str) -> List<Text> {
+  @file = SaveFile.create(name, snapshot.encode(@game.snapshot())) catch e {
+    if e.reason == :exists {
+      return prose("{name} is already there. Choose another name.")
     }
-  } else {
+
+    return prose("{name} can't be written.")
+  }
+
+  kept(name)
+}
+
+fn Sitting.quit(edit self, was_warned: Bool) -> List<Text> {
+  if @file is some(file) {
     file.confirm() catch Lost(_) {
       if not was_warned { return @warn(file.name) }
       @is_abandoned = true
     }
   }
 
-  @game = next
-  reply
+  @game.quit()
 }
 
 fn Sitting.warn(edit self, name: Str) -> List<Text> {
@@ -159,18 +184,6 @@ spec fn has_created(name: Str, game: Game) -> Bool {
 spec fn has_found(file: SaveFile) -> Bool {
   last save_file.is_at returned true
     and any io.File.read_all(_, _) returned found { found == file.contents }
-}
-
-fn Sitting.save_as(edit self, name: Str) -> List<Text> {
-  @file = SaveFile.create(name, snapshot.encode(@game.snapshot())) catch e {
-    if e.reason == :exists {
-      return prose("{name} is already there. Choose another name.")
-    }
-
-    return prose("{name} can't be written.")
-  }
-
-  kept(name)
 }
 
 fn explain(failure: io.Error) -> Text {

@@ -1,5 +1,6 @@
 import random
 import ./game { Game }
+import ./helpers { reply_to }
 import ./hills { SheepName, ShepherdName }
 
 // Leaves the game, and comes back to it.
@@ -33,10 +34,10 @@ test "a game that's left after every line gets the replies of one that's never l
   for _ in 0..60 {
     line = any_line(edit rng)
     split = reopened(split)
-    expect split.reply(line) == unbroken.reply(line)
+    expect reply_to(edit split, line) == reply_to(edit unbroken, line)
   }
 
-  expect split.reply("quit") == unbroken.reply("quit")
+  expect reply_to(edit split, "quit") == reply_to(edit unbroken, "quit")
 }
 
 // It has a counterexample, a coinage, incidents, an errand, a tally and a waiting fetch.
@@ -46,7 +47,7 @@ fn short_game() -> Game {
     "name Gussie ember", "name Pip dusk", "name Otto fox", "evening", "ask Edda for dusk", "no",
     "ask Bram for ember", "evening", "ask Dunn for zinc",
   ] {
-    _ = game.reply(line)
+    _ = reply_to(edit game, line)
   }
 
   game
@@ -78,10 +79,10 @@ test "a game that the first release saved still has its past" {
     and opening.has("  Quill   purple     red  68  yellow   0  blue  99")
     and opening.any(line => line.starts_with("Errand: the weaver wants Tuppy (sage). Have Edda"))
     and opening.last() == "Dunn was puzzled by *zinc*, and waits to be shown."
-  expect game.reply("recall Edda dusk")
+  expect reply_to(edit game, "recall Edda dusk")
     .has("  day 2   Quill   blue      20/1/96     \"You told me.\"")
 
-  entries = game.reply("dictionary")
+  entries = reply_to(edit game, "dictionary")
   expect entries.has("*eel-fox* (coined by Cora on day 2, for Otto)")
     and entries.has("  Day 2: Dunn used it of Otto, and Cora wouldn't have it.")
   expect game.snapshot().errands.done == 1 and game.snapshot().errands.tried == 1
@@ -89,10 +90,10 @@ test "a game that the first release saved still has its past" {
 
 test "a word can be respelled in a game that the first release saved" {
   var game = Game.resume(decode(first_release) else panic("it's whole"), has_swatches: false)
-  expect game.reply("respell fox zinc").has("*eel-fox* is now spelled *eel-zinc*.")
+  expect reply_to(edit game, "respell fox zinc").has("*eel-fox* is now spelled *eel-zinc*.")
 
   game = reopened(game)
-  expect game.reply("dictionary").has("*eel-zinc* (coined by Cora on day 2, for Otto)")
-  expect not game.reply("dictionary zinc").has("  Day 3: It puzzled Dunn.")
-  expect game.reply("no hob")[0].starts_with("Nobody is waiting")
+  expect reply_to(edit game, "dictionary").has("*eel-zinc* (coined by Cora on day 2, for Otto)")
+  expect not reply_to(edit game, "dictionary zinc").has("  Day 3: It puzzled Dunn.")
+  expect reply_to(edit game, "no hob")[0].starts_with("Nobody is waiting")
 }

@@ -1,12 +1,13 @@
 // Whole games as the player sees them, where > marks each line that's typed.
 import ./game { Game }
+import ./helpers { reply_to }
 
 fn expect_transcript(seed: u64, transcript: Str) {
   var game = Game(seed, has_swatches: false), seen = List<Text>()
   for line in transcript.lines() {
     typed = line.strip_prefix(">") else continue
     seen.push(line)
-    seen += game.reply(typed)
+    seen += reply_to(edit game, typed)
   }
 
   expect seen.join("\n") == transcript
