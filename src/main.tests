@@ -185,7 +185,7 @@ test "save takes only a free name, and leaves a yes or a no waiting" with scenar
       """)
     for line in ["name Gussie ember", "ask Ada for ember"] { _ = say(process, line) }
     expect say(process, "save") == "Say it like this: save FILE"
-    expect say(process, "save notes.txt") == "notes.txt is already there. Choose another name."
+    expect say(process, "save notes.txt") == taken("notes.txt")
     expect say(process, "save notes.txt/x") == "notes.txt/x can't be written."
     expect say(process, "save") == "Say it like this: save FILE"
     expect say(process, "save Notes") == kept("Notes")
@@ -201,12 +201,12 @@ test "a kept game carries on in its newest file, and writes each move there" wit
       expect say(process, line) == kept("valley")
     }
 
-    expect say(process, "save ./valley") == "./valley is already there. Choose another name."
+    expect say(process, "save ./valley") == taken("./valley")
     expect say(process, "save no/where") == "no/where can't be written."
     expect say(process, "evening").contains("DAY 2") and day_in("valley") == 2
 
     expect say(process, "SAVE  Spring, 2 ") == kept("Spring, 2")
-    expect say(process, "save valley") == "valley is already there. Choose another name."
+    expect say(process, "save valley") == taken("valley")
     _ = say(process, "evening")
     expect day_in("valley") == 2 and day_in("Spring, 2") == 3
   })
@@ -294,15 +294,7 @@ test "a file that has taken the place of a game's own is left alone" with scenar
   with_program(() => {
     process = start_command("")
     _ = say(process, "save valley")
-    is_in_place = each(true, false)
-    main_host().run_function(() => {
-      if is_in_place {
-        io.open_to_write("valley").write_at(0, "mine")
-      } else {
-        io.save("valley", "mine")
-      }
-    })
-
+    lose("valley", each(Loss.changed, :replaced_by_other))
     theirs = read_file_bytes("valley")
     expect say(process, "evening") == warning("valley")
     process.close_input()
@@ -315,6 +307,7 @@ test "a file that has taken the place of a game's own is left alone" with scenar
 type Loss =
   | removed
   | moved
+  | replaced_by_other
   | replaced_by_older
   | replaced_by_twin
   | replaced_by_folder
@@ -328,6 +321,7 @@ fn lose(name: Str, loss: Loss) {
     match loss {
       :removed => io.remove(path)
       :moved => io.rename(path, "{path}.moved")
+      :replaced_by_other => io.save(path, "mine")
       :replaced_by_older => io.save(path, files_after([])[0])
       :replaced_by_twin => io.save(path, io.read(path))
       :replaced_by_folder => {
@@ -694,7 +688,7 @@ test "a start outlasts a copy that's just dying" with scenarios {
 test "a link leads to its game, and stays a link" with scenarios {
   with_program(() => {
     main_host().run_function(() => file_details.make_symlink("valley", at: "link"))
-    expect sit("", ["save link"])[4] == "link is already there. Choose another name."
+    expect sit("", ["save link"])[4] == taken("link")
     expect_refusal("", "link", "no such file or folder")
 
     _ = sit("--save valley", [])
