@@ -1,4 +1,5 @@
-// These tests run the real main on a simulated machine.
+// These tests run the real main on a simulated machine. The helpers come first, and then plain
+// play, `save`, lost files, opening, and crashes and copies.
 import file_details
 import sim
 import system
@@ -11,7 +12,102 @@ import ./game { Game }
 import ./helpers { reply_to }
 import ./snapshot
 
+// ---- Helpers ----
+
 fn with_program(scene: fn()) { scenarios.run(main, autostart: false, scene) }
+
+// Types a line, and returns its reply.
+fn say(process: HostProcess, line: Str) -> Text {
+  expect becomes_true(1s, () => process.stdout().ends_with("\n\n"))
+  before = process.stdout().size
+  process.type_text("{line}\n")
+  expect becomes_true(1s, () => process.stdout().size > before or process.exit_code() is not none)
+  process.stdout()[before..].trim_end()
+}
+
+// Plays a sitting, and returns what it printed a paragraph at a time.
+fn sit(arguments: Str, lines: [Str]) -> List<Text> {
+  result = run_command(arguments, input: lines.join("\n"))
+  expect result.exit_code == 0 and result.stderr == ""
+  result.stdout.split_text("\n\n").map(part => copy part)
+}
+
+fn expect_refusal(arguments: Str, name: Str, reason: Str) {
+  (contents, names) = (read_file_bytes(name), file_names())
+  expect run_command("{arguments} --save {name}", input: "evening\n")
+    == CommandResult { exit_code: 1, stderr: "{name}: {reason}\n" }
+  expect read_file_bytes(name) == contents and file_names() == names
+}
+
+fn kept(name: Str) -> Text { "This game is kept in {name}. Come back to it with --save." }
+
+fn taken(name: Str) -> Text { "{name} is already there. Choose another name." }
+
+fn warning(name: Str) -> Text {
+  "This game is no longer kept in {name}. Use save FILE to keep it."
+}
+
+const control_hint = "A file's name can't have an arrow key or other control character in it."
+
+const first_day: List<Str> = [
+  "name Gussie ember", "name Pip dusk", "name Otto fox", "evening", "ask Edda for dusk",
+]
+
+// The simulated machine starts with a folder called data.
+fn file_names() -> List<Text> {
+  main_host().run_function(() => io.list_names(".")).filter(name => name != "data")
+}
+
+fn day_in(name: Str) -> Int? { snapshot.decode(try read_file_bytes(name))?.valley.day }
+
+// What a game's file holds before any move, and after each.
+fn files_after(moves: [Str]) -> List<List<u8>> {
+  var game = Game(seed: 1, has_swatches: false), files = List<List<u8>>()
+  files.push(snapshot.encode(game.snapshot()))
+  for move in moves {
+    _ = reply_to(edit game, move)
+    files.push(snapshot.encode(game.snapshot()))
+  }
+
+  files
+}
+
+// What something else may do to a game's file.
+type Loss =
+  | removed
+  | moved
+  | replaced_by_other
+  | replaced_by_older
+  | replaced_by_twin
+  | replaced_by_folder
+  | replaced_by_loop
+  | changed
+  | lengthened
+
+fn lose(name: Str, loss: Loss) {
+  main_host().run_function(() => {
+    path = system.any_path(name)
+    match loss {
+      :removed => io.remove(path)
+      :moved => io.rename(path, "{path}.moved")
+      :replaced_by_other => io.save(path, "mine")
+      :replaced_by_older => io.save(path, files_after([])[0])
+      :replaced_by_twin => io.save(path, io.read(path))
+      :replaced_by_folder => {
+        io.remove(path)
+        io.make_folders(path)
+      }
+      :replaced_by_loop => {
+        io.remove(path)
+        file_details.make_symlink(path, at: path)
+      }
+      :changed => io.open_to_write(path).write_at(0, "mine")
+      :lengthened => io.open_to_write(path).add("mine")
+    }
+  })
+}
+
+// ---- Plain play ----
 
 test "each line is answered before the next is typed" with scenarios {
   with_program(() => {
@@ -29,15 +125,6 @@ test "the game goes on after a mistake, and ends with its input" with scenarios 
     expect result.exit_code == 0 and result.stderr == ""
     expect result.stdout.contains("That isn't a command. Type help to see them.\n\nLark bumps Pip")
     expect result.stdout.ends_with("You latch the gate and go home.\n\n")
-  })
-}
-
-test "a pipe gets swatches only if it asks" with scenarios {
-  with_program(() => {
-    expect not run_command("").stdout.contains("\u{1b}")
-    expect run_command("--color always").stdout.contains("██")
-    expect not run_command("--color off").stdout.contains("\u{1b}")
-    expect run_command("--color purple").exit_code == 2
   })
 }
 
@@ -108,6 +195,15 @@ test "a line may have capitals, commas, tabs, stars and a carriage return" with 
   })
 }
 
+test "a pipe gets swatches only if it asks" with scenarios {
+  with_program(() => {
+    expect not run_command("").stdout.contains("\u{1b}")
+    expect run_command("--color always").stdout.contains("██")
+    expect not run_command("--color off").stdout.contains("\u{1b}")
+    expect run_command("--color purple").exit_code == 2
+  })
+}
+
 test "a swatch comes before each shade that's named, and keeps the columns in line" with scenarios {
   with_program(() => {
     lines = ["name Pip dusk", "ask Edda for dusk", "describe Pip", "recall Edda dusk"]
@@ -143,28 +239,6 @@ test "a seed repeats a game" with scenarios {
   })
 }
 
-fn kept(name: Str) -> Text { "This game is kept in {name}. Come back to it with --save." }
-
-fn warning(name: Str) -> Text {
-  "This game is no longer kept in {name}. Use save FILE to keep it."
-}
-
-// Types a line, and returns its reply.
-fn say(process: HostProcess, line: Str) -> Text {
-  expect becomes_true(1s, () => process.stdout().ends_with("\n\n"))
-  before = process.stdout().size
-  process.type_text("{line}\n")
-  expect becomes_true(1s, () => process.stdout().size > before or process.exit_code() is not none)
-  process.stdout()[before..].trim_end()
-}
-
-// The simulated machine starts with a folder called data.
-fn file_names() -> List<Text> {
-  main_host().run_function(() => io.list_names(".")).filter(name => name != "data")
-}
-
-fn day_in(name: Str) -> Int? { snapshot.decode(try read_file_bytes(name))?.valley.day }
-
 test "a game that isn't kept writes nothing" with scenarios {
   with_program(() => {
     before = main_host().edit_disk(disk => disk.changes_tried)
@@ -172,6 +246,8 @@ test "a game that isn't kept writes nothing" with scenarios {
     expect main_host().edit_disk(disk => disk.changes_tried) == before
   })
 }
+
+// ---- Saving ----
 
 test "save takes only a free name, and leaves a yes or a no waiting" with scenarios {
   with_program(() => {
@@ -223,8 +299,6 @@ test "a file's name is printed as it was typed, and wraps like other prose" with
     expect file_names() == ["The valley as it was before the frost came", "Two  spaces"]
   })
 }
-
-const control_hint = "A file's name can't have an arrow key or other control character in it."
 
 test "save refuses a name with an arrow key in it, and changes nothing" with scenarios {
   with_program(() => {
@@ -290,6 +364,8 @@ test "a save that fails at its last step leaves no file, and the game goes on" w
   })
 }
 
+// ---- Lost files ----
+
 test "a file that has taken the place of a game's own is left alone" with scenarios {
   with_program(() => {
     process = start_command("")
@@ -302,43 +378,6 @@ test "a file that has taken the place of a game's own is left alone" with scenar
     expect read_file_bytes("valley") == theirs and file_names() == ["valley"]
   })
 }
-
-// What something else may do to a game's file.
-type Loss =
-  | removed
-  | moved
-  | replaced_by_other
-  | replaced_by_older
-  | replaced_by_twin
-  | replaced_by_folder
-  | replaced_by_loop
-  | changed
-  | lengthened
-
-fn lose(name: Str, loss: Loss) {
-  main_host().run_function(() => {
-    path = system.any_path(name)
-    match loss {
-      :removed => io.remove(path)
-      :moved => io.rename(path, "{path}.moved")
-      :replaced_by_other => io.save(path, "mine")
-      :replaced_by_older => io.save(path, files_after([])[0])
-      :replaced_by_twin => io.save(path, io.read(path))
-      :replaced_by_folder => {
-        io.remove(path)
-        io.make_folders(path)
-      }
-      :replaced_by_loop => {
-        io.remove(path)
-        file_details.make_symlink(path, at: path)
-      }
-      :changed => io.open_to_write(path).write_at(0, "mine")
-      :lengthened => io.open_to_write(path).add("mine")
-    }
-  })
-}
-
-fn taken(name: Str) -> Text { "{name} is already there. Choose another name." }
 
 test "save keeps a game afresh if its file has gone, and only if the name is free" with scenarios {
   with_program(() => {
@@ -429,6 +468,28 @@ test "the warning wraps like other prose" with scenarios {
   })
 }
 
+test "a game can be rescued if its file goes at any point of a move" with scenarios {
+  set_time_limit(120s)
+  with_program(() => {
+    process = start_command("--seed 1 --save valley")
+    _ = say(process, "flock")
+    (operation, loss) = (each(1..=40), each(Loss.removed, :replaced_by_folder))
+    (reply, lost) = sim.pause_at_file_operation(
+      operation,
+      1m,
+      () => say(process, "evening"),
+      _ => lose("valley", loss),
+    )
+
+    if operation == 40 { expect lost is none }  // So no operation was left out.
+    moves: List<Str> = if reply == warning("valley") { [] } else { ["evening"] }
+    expect say(process, "save spring") == kept("spring")
+    expect read_file_bytes("spring") == files_after(moves).last()
+  })
+}
+
+// ---- Lost files in generated sittings, against a model ----
+
 table Line | text: Str {
   name     | "name Gussie ember"
   tell     | "tell Ada Pip dusk"
@@ -517,70 +578,12 @@ test "whatever becomes of its file, a game is never lost unawares, and harms no 
   })
 }
 
-test "a game can be rescued if its file goes at any point of a move" with scenarios {
-  set_time_limit(120s)
-  with_program(() => {
-    process = start_command("--seed 1 --save valley")
-    _ = say(process, "flock")
-    (operation, loss) = (each(1..=40), each(Loss.removed, :replaced_by_folder))
-    (reply, lost) = sim.pause_at_file_operation(
-      operation,
-      1m,
-      () => say(process, "evening"),
-      _ => lose("valley", loss),
-    )
-
-    if operation == 40 { expect lost is none }  // So no operation was left out.
-    moves: List<Str> = if reply == warning("valley") { [] } else { ["evening"] }
-    expect say(process, "save spring") == kept("spring")
-    expect read_file_bytes("spring") == files_after(moves).last()
-  })
-}
-
-// Plays a sitting, and returns what it printed a paragraph at a time.
-fn sit(arguments: Str, lines: [Str]) -> List<Text> {
-  result = run_command(arguments, input: lines.join("\n"))
-  expect result.exit_code == 0 and result.stderr == ""
-  result.stdout.split_text("\n\n").map(part => copy part)
-}
-
-fn expect_refusal(arguments: Str, name: Str, reason: Str) {
-  (contents, names) = (read_file_bytes(name), file_names())
-  expect run_command("{arguments} --save {name}", input: "evening\n")
-    == CommandResult { exit_code: 1, stderr: "{name}: {reason}\n" }
-  expect read_file_bytes(name) == contents and file_names() == names
-}
-
-const first_day: List<Str> = [
-  "name Gussie ember", "name Pip dusk", "name Otto fox", "evening", "ask Edda for dusk",
-]
+// ---- Opening ----
 
 test "a new game that's kept opens as any other, and then says where it's kept" with scenarios {
   with_program(() => {
     unkept = sit("--seed 1", first_day)
     expect sit("--seed 1 --save valley", first_day) == unkept[..4] + [kept("valley")] + unkept[4..]
-  })
-}
-
-test "a kept game comes back with its new spellings" with scenarios {
-  with_program(() => {
-    first = ["name Pip dsk", "name Gussie ember", "evening", "evening", "respell dsk twilight"]
-    expect sit("--seed 2 --save valley", first).has("*dsk* is now spelled *twilight*.")
-
-    second = [
-      "recall Edda twilight",
-      "recall Edda dsk",
-      "ask Finn twilight",
-      "respell twilight dusk",
-    ]
-    expect sit("--save valley", second)[3..7].join("\n") == """
-      Edda thinks back. "These were *twilight*, as they looked then."
-        day 1   Pip     blue      5/5/95      "You told me."
-      So Edda pictures blue (5/5/95).
-      Edda thinks back. "I remember no sheep by that word."
-      Finn brings Pip (blue). "Found it! That's *twilight*, that is."
-      *twilight* is now spelled *dusk*.
-      """
   })
 }
 
@@ -617,6 +620,28 @@ test "a game goes on where it was left, with its errand and its waiting fetch" w
   })
 }
 
+test "a kept game comes back with its new spellings" with scenarios {
+  with_program(() => {
+    first = ["name Pip dsk", "name Gussie ember", "evening", "evening", "respell dsk twilight"]
+    expect sit("--seed 2 --save valley", first).has("*dsk* is now spelled *twilight*.")
+
+    second = [
+      "recall Edda twilight",
+      "recall Edda dsk",
+      "ask Finn twilight",
+      "respell twilight dusk",
+    ]
+    expect sit("--save valley", second)[3..7].join("\n") == """
+      Edda thinks back. "These were *twilight*, as they looked then."
+        day 1   Pip     blue      5/5/95      "You told me."
+      So Edda pictures blue (5/5/95).
+      Edda thinks back. "I remember no sheep by that word."
+      Finn brings Pip (blue). "Found it! That's *twilight*, that is."
+      *twilight* is now spelled *dusk*.
+      """
+  })
+}
+
 test "swatches aren't saved, and a look or leaving isn't a move" with scenarios {
   with_program(() => {
     _ = sit("--color always --save valley", first_day)
@@ -624,6 +649,18 @@ test "swatches aren't saved, and a look or leaving isn't a move" with scenarios 
     expect not sit("--save valley", ["flock", "baa", "quit"]).any(part => part.contains("██"))
     expect sit("--color always --save valley", [])[2].contains("██")
     expect main_host().run_function(() => io.stat("valley")) == before
+  })
+}
+
+test "a link leads to its game, and stays a link" with scenarios {
+  with_program(() => {
+    main_host().run_function(() => file_details.make_symlink("valley", at: "link"))
+    expect sit("", ["save link"])[4] == taken("link")
+    expect_refusal("", "link", "no such file or folder")
+
+    _ = sit("--save valley", [])
+    _ = sit("--save link", ["evening", "evening"])
+    expect day_in("valley") == 3
   })
 }
 
@@ -655,6 +692,29 @@ test "a start is refused if the file can't be read or written" with scenarios {
   })
 }
 
+// ---- Crashes and copies ----
+
+test "however a game stops, its file opens with each move that was answered" with scenarios {
+  set_time_limit(120s)
+  with_program(() => {
+    moves = ["name Gussie ember", "evening"]
+    (arguments, first_line) =
+      each(("--save valley", ""), ("", "save valley"), ("--save old", "save valley"))
+    _ = sit("--seed 1 --save old", [])
+    input = "{first_line}\n{moves.join("\n")}"
+    seen = simulate(() => run_command("--seed 1 {arguments}", input: input)).stdout
+    power_loss()
+    start([])
+
+    // If the save was refused, the moves went to the old file, or nowhere.
+    is_kept = seen.contains(kept("valley"))
+    name = if is_kept { "valley" } else if arguments == "--save old" { "old" } else { return }
+    answered = ["You call Gussie", "DAY 2"].count(reply => seen.contains(reply))
+    expect files_after(moves)[answered..].has(read_file_bytes(name) else [])
+    expect sit("--save {name}", [])[1].starts_with("Welcome back.")
+  })
+}
+
 test "a game is open in one copy at a time, and is free once it's left or killed" with scenarios {
   with_program(() => {
     process = start_command("--save valley")
@@ -682,51 +742,6 @@ test "a start outlasts a copy that's just dying" with scenarios {
     _ = tasks.sleep(50ms)
     dying.signal(:kill)
     expect becomes_true(1s, () => next.stdout().contains("Welcome back. It is day 2."))
-  })
-}
-
-test "a link leads to its game, and stays a link" with scenarios {
-  with_program(() => {
-    main_host().run_function(() => file_details.make_symlink("valley", at: "link"))
-    expect sit("", ["save link"])[4] == taken("link")
-    expect_refusal("", "link", "no such file or folder")
-
-    _ = sit("--save valley", [])
-    _ = sit("--save link", ["evening", "evening"])
-    expect day_in("valley") == 3
-  })
-}
-
-// What a game's file holds before any move, and after each.
-fn files_after(moves: [Str]) -> List<List<u8>> {
-  var game = Game(seed: 1, has_swatches: false), files = List<List<u8>>()
-  files.push(snapshot.encode(game.snapshot()))
-  for move in moves {
-    _ = reply_to(edit game, move)
-    files.push(snapshot.encode(game.snapshot()))
-  }
-
-  files
-}
-
-test "however a game stops, its file opens with each move that was answered" with scenarios {
-  set_time_limit(120s)
-  with_program(() => {
-    moves = ["name Gussie ember", "evening"]
-    (arguments, first_line) =
-      each(("--save valley", ""), ("", "save valley"), ("--save old", "save valley"))
-    _ = sit("--seed 1 --save old", [])
-    input = "{first_line}\n{moves.join("\n")}"
-    seen = simulate(() => run_command("--seed 1 {arguments}", input: input)).stdout
-    power_loss()
-    start([])
-
-    // If the save was refused, the moves went to the old file, or nowhere.
-    is_kept = seen.contains(kept("valley"))
-    name = if is_kept { "valley" } else if arguments == "--save old" { "old" } else { return }
-    answered = ["You call Gussie", "DAY 2"].count(reply => seen.contains(reply))
-    expect files_after(moves)[answered..].has(read_file_bytes(name) else [])
-    expect sit("--save {name}", [])[1].starts_with("Welcome back.")
   })
 }
 
