@@ -5,8 +5,8 @@ import ./flock { Sheep }
 import ./gate { Offer }
 import ./hills { SheepName, ShepherdName }
 import ./judgment { calls_it, is_parent, is_sayable }
-import ./sense { Example, Sense, Source, sighting }
-import ./shepherd { is_corrected, is_learned }
+import ./sense { Example, Sense, Source, is_narrowed, sighting }
+import ./shepherd { is_learned }
 import ./valley { Description, Evening, Exchange, Request, Valley }
 import ./word { Word }
 
@@ -107,9 +107,9 @@ pub spec fn has_heard_no(
   is_heard = match (refused_sheep(before, request, meant), meant) {
     (none, none) => now == was
     (none, some(right)) => is_learned(was, today(before, right, :player), now)
-    (some(wrong), none) => is_corrected(was, today(before, wrong, :player), now)
+    (some(wrong), none) => is_narrowed(was, today(before, wrong, :player), now)
     (some(wrong), some(right)) => any between: Sense {
-      is_corrected(was, today(before, wrong, :player), between)
+      is_narrowed(was, today(before, wrong, :player), between)
         and is_learned(between, today(before, right, :player), now)
     }
   }

@@ -205,7 +205,7 @@ pub fn Sense.admit(edit self, example: Example) {
 }
 
 // Narrows the word, so that it leaves out this sheep and shades like it.
-pub fn Sense.refuse(edit self, counterexample: Example) {
+pub fn Sense.narrow(edit self, counterexample: Example) {
   claim @counterexamples.last() == counterexample and @rules_out(counterexample.fleece)
   claim every kept in @examples { (old @examples).has(kept) }
   claim every kept in @counterexamples {
@@ -241,13 +241,14 @@ pub spec fn is_admitted(before: Sense, example: Example, after: Sense) -> Bool {
 
 // `after` has the last six counterexamples, one for each shade, except that the refusal of an
 // example keeps its place. It drops the examples of the refused shade, unless there are no others.
-pub spec fn is_narrowed(before: Sense, refused: Example, after: Sense) -> Bool {
-  standing = other_shades(before.examples, refused.fleece)
-  earlier = other_shades(before.counterexamples, refused.fleece)
-  is_held = earlier.size == 6 and before.examples.any(it => it.fleece == earlier[0].fleece)
+pub spec fn is_narrowed(before: Sense?, refused: Example, after: Sense?) -> Bool {
+  (some(was), some(now)) = (before, after) else return false
+  standing = other_shades(was.examples, refused.fleece)
+  earlier = other_shades(was.counterexamples, refused.fleece)
+  is_held = earlier.size == 6 and was.examples.any(it => it.fleece == earlier[0].fleece)
   remembered = if is_held { earlier[..1] + earlier[2..] } else { earlier }
-  after.counterexamples == last_six(remembered + [refused])
-    and after.examples == if standing.is_empty() { before.examples } else { standing }
+  now.counterexamples == last_six(remembered + [refused])
+    and now.examples == if standing.is_empty() { was.examples } else { standing }
 }
 
 pub spec fn is_refused(sense: Sense, shade: Color) -> Bool {

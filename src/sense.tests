@@ -27,20 +27,20 @@ test "a counterexample narrows the word, and the next best sheep is chosen" {
   sheep = pen([dyed(80, 0, 10), dyed(80, 30, 0)])
   var sense = Sense(shown(dyed(80, 0, 0)))
   expect sense.closest(sheep) == sheep[0]
-  sense.refuse(shown(dyed(80, 0, 10)))
+  sense.narrow(shown(dyed(80, 0, 10)))
   expect sense.closest(sheep) == sheep[1]
   expect sense.covers(dyed(80, 0, 5)) and not sense.covers(dyed(80, 0, 6))
 }
 
 test "if every sheep is ruled out the nearest is chosen, and a tie goes to the first" {
   var sense = Sense(shown(dyed(0, 0, 0)))
-  sense.refuse(shown(dyed(10, 10, 0)))
+  sense.narrow(shown(dyed(10, 10, 0)))
   expect sense.closest(pen([dyed(90, 90, 0), dyed(50, 0, 0), dyed(0, 50, 0)])).name == :hob
 }
 
 test "a counterexample's own fleece is passed over, whoever it came from" (source: Source) {
   var sense = Sense(shown(dyed(0, 0, 0)))
-  sense.refuse(shown(dyed(10, 10, 0), source))
+  sense.narrow(shown(dyed(10, 10, 0), source))
   sheep = pen([dyed(10, 10, 0), dyed(10, 10, 0), dyed(90, 90, 0), dyed(50, 0, 0), dyed(0, 50, 0)])
   expect sheep.all(it => sense.rules_out(it.fleece))
   expect sense.closest(sheep) == sheep[3]
@@ -49,14 +49,14 @@ test "a counterexample's own fleece is passed over, whoever it came from" (sourc
 test "if every fleece is a counterexample the nearest is chosen, and a tie goes to the first" {
   fleeces = [dyed(90, 90, 0), dyed(50, 0, 0), dyed(0, 50, 0)]
   var sense = Sense(shown(dyed(0, 0, 0)))
-  for fleece in fleeces { sense.refuse(shown(fleece)) }
+  for fleece in fleeces { sense.narrow(shown(fleece)) }
   expect sense.closest(pen(fleeces)).name == :hob
 }
 
 test "the latest word on a shade wins" {
   red = dyed(80, 0, 0)
   var sense = Sense(shown(red))
-  sense.refuse(shown(red))
+  sense.narrow(shown(red))
   expect sense.rules_out(red) and sense.covers(dyed(79, 0, 0))
   sense.admit(shown(dyed(0, 0, 80)))
   expect sense.heart() == dyed(0, 0, 80)
@@ -69,7 +69,7 @@ test "the seventh example or counterexample pushes out the first, and no other" 
   counterexamples = List.filled_by(7, at => shown(dyed(at, 100, 0)))
   var sense = Sense(examples[0])
   for example in examples[1..] { sense.admit(example) }
-  for counterexample in counterexamples { sense.refuse(counterexample) }
+  for counterexample in counterexamples { sense.narrow(counterexample) }
   expect sense.examples == examples[1..] and sense.counterexamples == counterexamples[1..]
 }
 

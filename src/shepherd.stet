@@ -114,13 +114,13 @@ fn confidence(sense: Sense, sheep: Sheep) -> Confidence {
 pub fn Shepherd.narrow(edit self, word: Word, counterexample: Example) {
   require @knows(word)
   claim @senses.get(word) is some(sense) and sense.rules_out(counterexample.fleece)
-  claim is_corrected(old @senses.get(word), counterexample, @senses.get(word))
+  claim is_narrowed(old @senses.get(word), counterexample, @senses.get(word))
   claim every other: Word {
     if other != word { @senses.get(other) == (old @senses).get(other) }
   }
 
   edit sense = @senses.get(word) else panic("the word is known")
-  sense.refuse(counterexample)
+  sense.narrow(counterexample)
 }
 
 // The words stay in their order, which breaks ties and decides what a random draw picks.
@@ -153,11 +153,6 @@ pub spec fn is_learned(before: Sense?, example: Example, after: Sense?) -> Bool 
   is_admitted(was, example, now)
 }
 
-// What becomes of a word that a sheep turns out not to fit.
-pub spec fn is_corrected(before: Sense?, counterexample: Example, after: Sense?) -> Bool {
-  before is some(was) and after is some(now) and is_narrowed(was, counterexample, now)
-}
-
 // What a remark about a sheep does to each of the speaker's words.
 pub spec fn has_said(before: Shepherd, remark: Remark, seen: Example, after: Shepherd) -> Bool {
   every word: Word {
@@ -167,7 +162,7 @@ pub spec fn has_said(before: Shepherd, remark: Remark, seen: Example, after: She
       is_old = was is some(sense) and sense.examples.any(it => it.fleece == seen.fleece)
       if is_old { now == was } else { is_learned(was, seen, now) }
     } else if is_parent(remark, word) {
-      is_corrected(was, seen, now)
+      is_narrowed(was, seen, now)
     } else {
       now == was
     }

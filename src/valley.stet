@@ -15,8 +15,8 @@ import ./rules {
   is_fair_description, is_fair_exchange, knows, learns_only_from_sight, meaning, refused_sheep,
   sightings_add_up, talks_add_up, today,
 }
-import ./sense { Example }
-import ./shepherd { Fetched, Shepherd, has_said, is_corrected, is_respelled }
+import ./sense { Example, is_narrowed }
+import ./shepherd { Fetched, Shepherd, has_said, is_respelled }
 import ./word { Word }
 
 // What a shepherd was asked for, and what they brought, which is nothing if they were puzzled.
@@ -234,18 +234,18 @@ pub fn Valley.say_no(edit self, meant: SheepName?) -> (Request, Lesson) {
     request.brought.map(name => @flock.sheep(name)),
     meant.map(name => @flock.sheep(name)),
   )
-  if lesson is :refused(wrong) | :corrected(wrong, _) { @correct(request, wrong, meant) }
-  spec corrected = self
+  if lesson is :refused(wrong) | :corrected(wrong, _) { @narrow(request, wrong, meant) }
+  spec narrowed = self
   if meant is some(sheep) { @tell(request.shepherd, sheep, request.word) }
   @open_request = none
-  proof sightings_add_up(old self, corrected, self)
+  proof sightings_add_up(old self, narrowed, self)
 
   (request, lesson)
 }
 
-fn Valley.correct(edit self, request: Request, wrong: SheepName, meant: SheepName?) {
+fn Valley.narrow(edit self, request: Request, wrong: SheepName, meant: SheepName?) {
   proved require knows(self, request.shepherd, request.word)
-  claim is_corrected(
+  claim is_narrowed(
     meaning(old self, request.shepherd, request.word),
     today(self, wrong, :player),
     meaning(self, request.shepherd, request.word),
