@@ -18,7 +18,7 @@ spec fn is_in_order(usages: [Usage]) -> Bool {
   }
 }
 
-// Has one entry for each word that anyone uses, in alphabetical order.
+// Has one entry for each word that anyone uses, in Unicode's order.
 pub fn compile(shepherds: [Shepherd]) -> List<Entry> {
   proved require every at, shepherd in shepherds { Int(shepherd.name) == at }
   claim every entry in result {

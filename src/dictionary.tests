@@ -1,8 +1,8 @@
 import ./sense { Example }
 
-fn shepherds_told(lessons: [(ShepherdName, Word, Color)]) -> List<Shepherd> {
+fn shepherds_told(tellings: [(ShepherdName, Word, Color)]) -> List<Shepherd> {
   var shepherds = ShepherdName.all.map(name => Shepherd(name))
-  for (name, word, fleece) in lessons {
+  for (name, word, fleece) in tellings {
     shepherds[Int(name)].learn(word, Example { day: 1, sheep: :hob, fleece, source: :player })
   }
 
@@ -16,15 +16,15 @@ table Sample | word: Word {
 }
 
 test "each word is listed once, in order, with just those who were told it" (
-  lessons: List<(ShepherdName, Sample, Color)>,
+  tellings: List<(ShepherdName, Sample, Color)>,
 ) {
   entries =
-    compile(shepherds_told(lessons.map(((name, sample, fleece)) => (name, sample.word, fleece))))
-  expected = ["dusk", "dusk-ember", "ember"].filter(word => lessons.any(it => it.1.word == word))
+    compile(shepherds_told(tellings.map(((name, sample, fleece)) => (name, sample.word, fleece))))
+  expected = ["dusk", "dusk-ember", "ember"].filter(word => tellings.any(it => it.1.word == word))
   expect entries.map(entry => entry.word[..]) == expected
   for entry in entries {
     told =
-      ShepherdName.all.filter(name => lessons.any(it => it.0 == name and it.1.word == entry.word))
+      ShepherdName.all.filter(name => tellings.any(it => it.0 == name and it.1.word == entry.word))
     expect entry.dialects().flat_map(dialect => dialect.users) == told
   }
 }

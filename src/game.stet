@@ -92,12 +92,12 @@ fn Game.carry_out(edit self, action: Action, edit page: Page) {
       @report_fetch(name, word, answer, edit page)
     }
     :yes => {
-      (request, lesson) = @valley.say_yes()
-      speech.show_lesson(edit page, request, lesson)
+      (request, feedback) = @valley.say_yes()
+      speech.show_feedback(edit page, request, feedback)
     }
     :no(meant) => {
-      (request, lesson) = @valley.say_no(meant)
-      speech.show_lesson(edit page, request, lesson)
+      (request, feedback) = @valley.say_no(meant)
+      speech.show_feedback(edit page, request, feedback)
     }
     :describe(sheep) => @describe(sheep, edit page)
     :recall(name, none) => speech.show_vocabulary(edit page, @valley.shepherd(name))

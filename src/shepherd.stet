@@ -170,7 +170,12 @@ pub spec fn has_said(before: Shepherd, remark: Remark, seen: Example, after: She
 }
 
 // A sheep that's ruled out isn't brought, unless the whole flock is.
-pub proof fn refusal_sticks(shepherd: Shepherd, word: Word, flock: Flock, refused: SheepName) {
+pub proof fn ruled_out_sheep_come_last(
+  shepherd: Shepherd,
+  word: Word,
+  flock: Flock,
+  refused: SheepName,
+) {
   require shepherd.senses.get(word) is some(sense) and sense.rules_out(flock.sheep(refused).fleece)
   claim if shepherd.fetch(word, flock) is some(fetched) and fetched.sheep.name == refused {
     every other: SheepName { shepherd.senses[word].rules_out(flock.sheep(other).fleece) }

@@ -6,7 +6,7 @@ import ./page { Page, listed }
 import ./palette { dyes }
 import ./sense { Example, Source }
 import ./shepherd { Confidence, Fetched, Shepherd }
-import ./valley { Description, Evening, Exchange, Lesson, Request }
+import ./valley { Description, Evening, Exchange, Feedback, Request }
 import ./word { Word }
 
 pub fn starred(word: Word) -> Text { "*{word}*" }
@@ -142,10 +142,10 @@ fn scoff(name: ShepherdName, word: Text) -> Text {
   }
 }
 
-pub fn show_lesson(edit page: Page, request: Request, lesson: Lesson) {
+pub fn show_feedback(edit page: Page, request: Request, feedback: Feedback) {
   who = request.shepherd.title
   word = starred(request.word)
-  page.say(match lesson {
+  page.say(match feedback {
     :confirmed(sheep) => "{who} nods. \"{sheep.title} is {word}. I'll remember.\""
     :refused(sheep) => "{who} frowns at {sheep.title}. \"Then {word} is narrower than I thought.\""
     :corrected(wrong, meant) => "{who} lets {wrong.title} go. \"So {meant.title} is {word}, and {wrong.title} isn't. Well, well.\""

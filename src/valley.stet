@@ -179,7 +179,7 @@ pub fn Valley.describe(edit self, name: ShepherdName, sheep_name: SheepName) -> 
 }
 
 // What a shepherd took from the player's yes or no.
-pub type Lesson =
+pub type Feedback =
   | confirmed(SheepName)
   | refused(SheepName)
   | corrected(wrong: SheepName, meant: SheepName)
@@ -191,7 +191,7 @@ pub table Misstep | message: Str {
   nothing_brought | "No sheep was brought. To show the one you meant, say: no SHEEP"
 }
 
-pub fn Valley.say_yes(edit self) -> (Request, Lesson) {
+pub fn Valley.say_yes(edit self) -> (Request, Feedback) {
   claim if old @open_request is some(request) and request.brought is some(sheep) {
     succeeds
       and result == (request, :confirmed(sheep))
@@ -206,7 +206,7 @@ pub fn Valley.say_yes(edit self) -> (Request, Lesson) {
   (request, :confirmed(brought))
 }
 
-pub fn Valley.say_no(edit self, meant: SheepName?) -> (Request, Lesson) {
+pub fn Valley.say_no(edit self, meant: SheepName?) -> (Request, Feedback) {
   claim if succeeds and result.1 is :refused(wrong) | :corrected(wrong, _) {
     @shepherd(result.0.shepherd).senses.get(result.0.word) is some(sense)
       and sense.rules_out(@flock.sheep(wrong).fleece)
@@ -230,17 +230,17 @@ pub fn Valley.say_no(edit self, meant: SheepName?) -> (Request, Lesson) {
   }
 
   request = @open_request else fail Misstep.no_request
-  lesson = lesson_from_no(
+  feedback = feedback_from_no(
     request.brought.map(name => @flock.sheep(name)),
     meant.map(name => @flock.sheep(name)),
   )
-  if lesson is :refused(wrong) | :corrected(wrong, _) { @narrow(request, wrong, meant) }
+  if feedback is :refused(wrong) | :corrected(wrong, _) { @narrow(request, wrong, meant) }
   spec narrowed = self
   if meant is some(sheep) { @tell(request.shepherd, sheep, request.word) }
   @open_request = none
   proof sightings_add_up(old self, narrowed, self)
 
-  (request, lesson)
+  (request, feedback)
 }
 
 fn Valley.narrow(edit self, request: Request, wrong: SheepName, meant: SheepName?) {
@@ -257,7 +257,7 @@ fn Valley.narrow(edit self, request: Request, wrong: SheepName, meant: SheepName
   @note(request.word, request.shepherd, :wrong_sheep(wrong, meant))
 }
 
-fn lesson_from_no(brought: Sheep?, meant: Sheep?) -> Lesson {
+fn feedback_from_no(brought: Sheep?, meant: Sheep?) -> Feedback {
   match (brought, meant) {
     (none, none) => fail Misstep.nothing_brought
     (none, some(right)) => :shown(right.name)

@@ -65,7 +65,7 @@ test "a yes or a no comes once, and before the fleeces change" {
 
 test "a shade isn't refused when the sheep that was meant has it too" {
   hob = Flock().sheep(:hob)
-  expect lesson_from_no(hob, Sheep { ..hob, name: :pip }) == :twins(:hob, :pip)
+  expect feedback_from_no(hob, Sheep { ..hob, name: :pip }) == :twins(:hob, :pip)
 }
 
 test "a coinage fetches its sheep, narrows its parent, and is the coiner's alone" {
