@@ -3,8 +3,9 @@ import random
 import ./flock { Flock, Sheep }
 import ./hills { ShepherdName }
 import ./judgment { boldness }
-import ./sense { Example, Sense, sighting }
-import ./shepherd { Shepherd, is_learned }
+import ./rules { is_learned, sighting }
+import ./sense { Example, Sense }
+import ./shepherd { Shepherd }
 import ./word { Word, is_compound }
 
 // The pairs of neighbors. The second and the fourth gates are between hills.

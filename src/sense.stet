@@ -4,6 +4,7 @@ import bytes { Bytes }
 import ./color { Color, dyed, squared_gap }
 import ./flock { Sheep }
 import ./hills { SheepName, ShepherdName }
+import ./rules { average, fits_at_least_as_well, is_admitted, is_among, is_narrowed, is_refused }
 
 // How many examples, and how many counterexamples, a shepherd remembers for each word. Forgetting
 // the older ones is what lets a word drift with the flock.
@@ -19,11 +20,6 @@ pub type Source = player | neighbor(ShepherdName) | own_eye
 pub data Example { day: Int, sheep: SheepName, fleece: Color, source: Source }
 
 pub fn Example.of(sheep: Sheep, day: Int, source: Source) -> Example {
-  Example { day, sheep: sheep.name, fleece: sheep.fleece, source }
-}
-
-// The same for claims, so that a slip in `Example.of` can't change them too.
-pub spec fn sighting(sheep: Sheep, day: Int, source: Source) -> Example {
   Example { day, sheep: sheep.name, fleece: sheep.fleece, source }
 }
 
@@ -81,34 +77,6 @@ pub fn Sense.heart(self) -> Color {
     @examples.sum(example => weight(example.source) * example.fleece.yellow) / total,
     @examples.sum(example => weight(example.source) * example.fleece.blue) / total,
   )
-}
-
-// The average of one dye, rounded down. The weights are written out again, so that a slip in
-// `weight` can't change the claims too.
-spec fn average(examples: [Example], dye: fn(Color) -> Int) -> Int {
-  claim examples.is_empty() or is_among(result, examples, dye)
-
-  total = examples.sum(example => votes(example) * dye(example.fleece))
-  amount = total.floor_div(max(examples.sum(example => votes(example)), 1))
-  proof total_is_bounded(examples, dye, amount)
-  amount
-}
-
-spec fn is_among(amount: Int, examples: [Example], dye: fn(Color) -> Int) -> Bool {
-  examples.any(it => dye(it.fleece) <= amount) and examples.any(it => dye(it.fleece) >= amount)
-}
-
-proof fn total_is_bounded(examples: [Example], dye: fn(Color) -> Int, amount: Int) {
-  spec total = examples.sum(example => votes(example) * dye(example.fleece))
-  spec count = examples.sum(example => votes(example))
-  claim if examples.all(it => dye(it.fleece) > amount) { total >= (amount + 1) * count }
-  claim if examples.all(it => dye(it.fleece) < amount) { total <= (amount - 1) * count }
-
-  if not examples.is_empty() { total_is_bounded(examples[..examples.size - 1], dye, amount) }
-}
-
-spec fn votes(example: Example) -> Int {
-  if example.source is :player { 3 } else if example.source is :neighbor(_) { 2 } else { 1 }
 }
 
 // How far from its heart the word applies.
@@ -175,14 +143,6 @@ pub fn Sense.closest(self, candidates: [Sheep]) -> Sheep {
   }) else panic("there's a candidate")
 }
 
-// A shade that isn't ruled out beats one that is, and one that's only like a counterexample beats
-// a counterexample itself. Otherwise the one nearer to the heart wins.
-pub spec fn fits_at_least_as_well(sense: Sense, a: Color, b: Color) -> Bool {
-  if sense.rules_out(a) != sense.rules_out(b) { return sense.rules_out(b) }
-  if is_refused(sense, a) != is_refused(sense, b) { return is_refused(sense, b) }
-  sense.heart().squared_distance(a) <= sense.heart().squared_distance(b)
-}
-
 // Stretches the word over one more sheep.
 pub fn Sense.admit(edit self, example: Example) {
   claim @examples.last() == example and not @rules_out(example.fleece)
@@ -230,34 +190,3 @@ pub fn Sense.narrow(edit self, counterexample: Example) {
   if not standing.is_empty() { @examples = standing }
   @counterexamples = others + [counterexample]
 }
-
-// `after` has the last six examples, counting the new one and not those that were refused. Only
-// the refusal of the new one's shade is withdrawn.
-pub spec fn is_admitted(before: Sense, example: Example, after: Sense) -> Bool {
-  standing = before.examples.filter(it => not is_refused(before, it.fleece))
-  after.examples == last_six(standing + [example])
-    and after.counterexamples == other_shades(before.counterexamples, example.fleece)
-}
-
-// `after` has the last six counterexamples, one for each shade, except that the refusal of an
-// example keeps its place. It drops the examples of the refused shade, unless there are no others.
-pub spec fn is_narrowed(before: Sense?, refused: Example, after: Sense?) -> Bool {
-  (some(was), some(now)) = (before, after) else return false
-  standing = other_shades(was.examples, refused.fleece)
-  earlier = other_shades(was.counterexamples, refused.fleece)
-  is_held = earlier.size == 6 and was.examples.any(it => it.fleece == earlier[0].fleece)
-  remembered = if is_held { earlier[..1] + earlier[2..] } else { earlier }
-  now.counterexamples == last_six(remembered + [refused])
-    and now.examples == if standing.is_empty() { was.examples } else { standing }
-}
-
-pub spec fn is_refused(sense: Sense, shade: Color) -> Bool {
-  sense.counterexamples.any(it => it.fleece == shade)
-}
-
-spec fn other_shades(examples: [Example], shade: Color) -> [Example] {
-  examples.filter(it => it.fleece != shade)
-}
-
-// The six is written out, so that a change to `memory` can't change the claims too.
-spec fn last_six(examples: [Example]) -> [Example] { examples[max(examples.size - 6, 0)..] }

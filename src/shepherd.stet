@@ -2,11 +2,12 @@
 import bytes { Bytes }
 import ./flock { Flock, Sheep }
 import ./hills { SheepName, ShepherdName }
-import ./judgment { Remark, calls_it, is_parent, is_sayable, judge }
+import ./judgment { Remark, is_sayable, judge }
 import ./respelling { Respelling }
-import ./sense {
-  Example, Sense, fits_at_least_as_well, is_admitted, is_narrowed, is_refused, sighting,
+import ./rules {
+  fits_at_least_as_well, has_said, is_learned, is_narrowed, is_refused, is_respelled, sighting,
 }
+import ./sense { Example, Sense }
 import ./word { Word }
 
 pub type Shepherd { pub readonly name: ShepherdName, pub readonly senses: Map<Word, Sense> }
@@ -129,55 +130,4 @@ pub fn Shepherd.respell(edit self, respelling: Respelling) {
   claim is_respelled(old self, respelling, self)
 
   @senses = Map.of(@senses.entry_list(), it => (respelling.spelling_of(it.key), it.value))
-}
-
-// The shepherd has the same meanings in the same order, each under its new spelling alone.
-pub spec fn is_respelled(before: Shepherd, respelling: Respelling, after: Shepherd) -> Bool {
-  (was, now, changes) = (before.senses, after.senses, respelling.changes)
-  after.name == before.name
-    and now.size == was.size
-    and every at in 0..was.size {
-      now.key_at(at) == (changes.get(was.key_at(at)) else was.key_at(at))
-    }
-    and every word, sense in was { now.get(changes.get(word) else word) == sense }
-    and every spelling, _ in now {
-      any word, _ in was { spelling == (changes.get(word) else word) }
-    }
-    and every word, spelling in changes { now.get(spelling) == was.get(word) and not now.has(word) }
-}
-
-// What becomes of a word that's tied to a sheep. It's none before if the word is new.
-pub spec fn is_learned(before: Sense?, example: Example, after: Sense?) -> Bool {
-  now = after else return false
-  was = before else return now.examples == [example] and now.counterexamples.is_empty()
-  is_admitted(was, example, now)
-}
-
-// What a remark about a sheep does to each of the speaker's words.
-pub spec fn has_said(before: Shepherd, remark: Remark, seen: Example, after: Shepherd) -> Bool {
-  every word: Word {
-    was = before.senses.get(word)
-    now = after.senses.get(word)
-    if calls_it(remark, word) {
-      is_old = was is some(sense) and sense.examples.any(it => it.fleece == seen.fleece)
-      if is_old { now == was } else { is_learned(was, seen, now) }
-    } else if is_parent(remark, word) {
-      is_narrowed(was, seen, now)
-    } else {
-      now == was
-    }
-  }
-}
-
-// A sheep that's ruled out isn't brought, unless the whole flock is.
-pub proof fn ruled_out_sheep_come_last(
-  shepherd: Shepherd,
-  word: Word,
-  flock: Flock,
-  refused: SheepName,
-) {
-  require shepherd.senses.get(word) is some(sense) and sense.rules_out(flock.sheep(refused).fleece)
-  claim if shepherd.fetch(word, flock) is some(fetched) and fetched.sheep.name == refused {
-    every other: SheepName { shepherd.senses[word].rules_out(flock.sheep(other).fleece) }
-  }
 }

@@ -11,12 +11,12 @@ import ./night { Happening }
 import ./notebook { Incident, Muddle, Notebook, Origin, has_moved_histories }
 import ./respelling { Respelling, respelled }
 import ./rules {
-  can_offer, changes_only, has_coined, has_heard_no, has_refused, has_shown, has_talked,
-  is_fair_description, is_fair_exchange, knows, learns_only_from_sight, meaning, refused_sheep,
-  sightings_add_up, talks_add_up, today,
+  can_offer, changes_only, has_coined, has_heard_no, has_refused, has_said, has_shown, has_talked,
+  is_fair_description, is_fair_exchange, is_narrowed, is_respelled, knows, learns_only_from_sight,
+  lessons, meaning, origins_follow, refused_sheep, remarks, sightings_add_up, talks_add_up, today,
 }
-import ./sense { Example, is_narrowed }
-import ./shepherd { Fetched, Shepherd, has_said, is_respelled }
+import ./sense { Example }
+import ./shepherd { Fetched, Shepherd }
 import ./word { Word }
 
 // What a shepherd was asked for, and what they brought, which is nothing if they were puzzled.
@@ -315,31 +315,11 @@ pub fn Valley.respell(edit self, from: Word, to: Word) -> Respelling {
   respelling
 }
 
-proof fn origins_follow(
-  was: Shepherd,
-  before: Notebook,
-  respelling: Respelling,
-  now: Shepherd,
-  after: Notebook,
-) {
-  require is_respelled(was, respelling, now), has_moved_histories(before, respelling, after)
-  require every _, spelling in respelling.changes { not was.knows(spelling) }
-  require every word, _ in was.senses { before.origin(word) is not none }
-  claim every word, _ in now.senses { after.origin(word) is not none }
-}
-
 // One lesson at a gate.
 pub data Exchange { offer: Offer, response: Response }
 
 // All that was said at the end of a day.
 pub data Evening { descriptions: List<Description>, exchanges: List<Exchange> }
-
-// The two halves of an evening, for claims about one of them.
-spec fn remarks(descriptions: List<Description>) -> Evening {
-  Evening { descriptions, exchanges: [] }
-}
-
-spec fn lessons(exchanges: List<Exchange>) -> Evening { Evening { descriptions: [], exchanges } }
 
 // Each shepherd who has any words describes one of their sheep, and then the neighbors meet.
 pub fn Valley.end_day(edit self) -> Evening {
