@@ -1,4 +1,6 @@
-// The whole world of one game, and what the player can do in it.
+// The whole world of one game, and the player's plain moves in it. Its parts have the rest.
+part valley/answers, valley/spelling, valley/evening
+
 import bytes { Bytes }
 import random
 import ./color { Color, is_blend }
@@ -120,14 +122,6 @@ pub fn Valley.tell(edit self, hearer: ShepherdName, sheep: SheepName, word: Word
   @notebook.note_use(word, Origin { day: @day, sheep, coiner: none })
 }
 
-fn Valley.note(edit self, word: Word, shepherd: ShepherdName, muddle: Muddle) {
-  @notebook.note_incident(word, Incident { day: @day, shepherd, muddle })
-}
-
-fn Valley.pointing_at(self, sheep: SheepName) -> Example {
-  Example.of(@flock.sheep(sheep), @day, :player)
-}
-
 pub fn Valley.ask(edit self, name: ShepherdName, word: Word) -> Fetched? {
   claim result == old @shepherd(name).fetch(word, @flock)
   claim @open_request == Request { shepherd: name, word, brought: result?.sheep.name }
@@ -178,244 +172,10 @@ pub fn Valley.describe(edit self, name: ShepherdName, sheep_name: SheepName) -> 
   Description { shepherd: name, sheep, remark }
 }
 
-// What a shepherd took from the player's yes or no.
-pub type Feedback =
-  | confirmed(SheepName)
-  | refused(SheepName)
-  | corrected(wrong: SheepName, meant: SheepName)
-  | twins(brought: SheepName, meant: SheepName)  // No color word could tell these two apart.
-  | shown(SheepName)                             // They had been puzzled.
-
-pub table Misstep | message: Str {
-  no_request      | "Nobody is waiting for a yes or a no. Ask one shepherd for a sheep first."
-  nothing_brought | "No sheep was brought. To show the one you meant, say: no SHEEP"
+fn Valley.note(edit self, word: Word, shepherd: ShepherdName, muddle: Muddle) {
+  @notebook.note_incident(word, Incident { day: @day, shepherd, muddle })
 }
 
-pub fn Valley.say_yes(edit self) -> (Request, Feedback) {
-  claim if old @open_request is some(request) and request.brought is some(sheep) {
-    succeeds
-      and result == (request, :confirmed(sheep))
-      and has_shown(old self, [request.shepherd], sheep, request.word, self)
-  } else {
-    fails and identical(self, old self)
-  }
-
-  request = @open_request else fail Misstep.no_request
-  brought = request.brought else fail Misstep.nothing_brought
-  @tell(request.shepherd, brought, request.word)
-  (request, :confirmed(brought))
-}
-
-pub fn Valley.say_no(edit self, meant: SheepName?) -> (Request, Feedback) {
-  claim if succeeds and result.1 is :refused(wrong) | :corrected(wrong, _) {
-    @shepherd(result.0.shepherd).senses.get(result.0.word) is some(sense)
-      and sense.rules_out(@flock.sheep(wrong).fleece)
-  }
-
-  claim if old @open_request is some(request)
-      and (request.brought is not none or meant is not none) {
-    succeeds and result.0 == request and has_heard_no(old self, request, meant, self)
-  } else {
-    fails and identical(self, old self)
-  }
-
-  // The sheep isn't brought straight back, while there's any fleece that hasn't been refused.
-  claim if old @open_request is some(request)
-      and refused_sheep(old self, request, meant) is some(wrong) {
-    if @shepherd(request.shepherd).fetch(request.word, @flock)?.sheep.name == wrong {
-      every other: SheepName {
-        has_refused(self, request.shepherd, request.word, @flock.sheep(other).fleece)
-      }
-    }
-  }
-
-  request = @open_request else fail Misstep.no_request
-  feedback = feedback_from_no(
-    request.brought.map(name => @flock.sheep(name)),
-    meant.map(name => @flock.sheep(name)),
-  )
-  if feedback is :refused(wrong) | :corrected(wrong, _) { @narrow(request, wrong, meant) }
-  spec narrowed = self
-  if meant is some(sheep) { @tell(request.shepherd, sheep, request.word) }
-  @open_request = none
-  proof sightings_add_up(old self, narrowed, self)
-
-  (request, feedback)
-}
-
-fn Valley.narrow(edit self, request: Request, wrong: SheepName, meant: SheepName?) {
-  proved require knows(self, request.shepherd, request.word)
-  claim is_narrowed(
-    meaning(old self, request.shepherd, request.word),
-    today(self, wrong, :player),
-    meaning(self, request.shepherd, request.word),
-  )
-  claim has_refused(self, request.shepherd, request.word, @flock.sheep(wrong).fleece)
-  claim changes_only(old self, request, self)
-
-  @shepherds[Int(request.shepherd)].narrow(request.word, @pointing_at(wrong))
-  @note(request.word, request.shepherd, :wrong_sheep(wrong, meant))
-}
-
-fn feedback_from_no(brought: Sheep?, meant: Sheep?) -> Feedback {
-  match (brought, meant) {
-    (none, none) => fail Misstep.nothing_brought
-    (none, some(right)) => :shown(right.name)
-    (some(wrong), none) => :refused(wrong.name)
-    (some(wrong), some(right)) if wrong == right => :confirmed(right.name)
-    (some(wrong), some(right)) if wrong.fleece == right.fleece => :twins(wrong.name, right.name)
-    (some(wrong), some(right)) => :corrected(wrong.name, right.name)
-  }
-}
-
-// Mends a word's spelling, and its compounds', for everyone who uses them.
-pub fn Valley.respell(edit self, from: Word, to: Word) -> Respelling {
-  claim identical(@rng, old @rng)
-  claim if fails { identical(self, old self) }
-  claim if succeeds {
-    result.changes.get(from) == to
-      and has_moved_histories(old @notebook, result, @notebook)
-      and every who: ShepherdName {
-        is_respelled((old self).shepherd(who), result, @shepherd(who))
-      }
-  }
-
-  // Nobody still knows the old spelling, and nobody who knew the word has lost or confused it.
-  claim if succeeds {
-    every who: ShepherdName {
-      not knows(self, who, from) and meaning(self, who, to) == meaning(old self, who, from)
-    }
-  }
-
-  // Each compound follows for all of its users, and never takes the place of another word.
-  claim if succeeds {
-    every shepherd in old @shepherds {
-      every word, _ in shepherd.senses { result.spelling_of(word) == respelled(word, from, to) }
-        and every _, spelling in result.changes { not shepherd.knows(spelling) }
-    }
-  }
-
-  respelling = Respelling.plan(words_in_use(@shepherds), from, to)
-  @open_request = none
-  for at, edit shepherd in @shepherds {
-    invariant every done in 0..at {
-      is_respelled((old @shepherds)[done], respelling, @shepherds[done])
-    }
-
-    shepherd.respell(respelling)
-  }
-
-  @notebook.respell(respelling)
-  prove every at, shepherd in @shepherds {
-    every word, _ in shepherd.senses { @notebook.origin(word) is not none }
-  } by {
-    origins_follow((old @shepherds)[at], old @notebook, respelling, shepherd, @notebook)
-  }
-
-  respelling
-}
-
-// One lesson at a gate.
-pub data Exchange { offer: Offer, response: Response }
-
-// All that was said at the end of a day.
-pub data Evening { descriptions: List<Description>, exchanges: List<Exchange> }
-
-// Each shepherd who has any words describes one of their sheep, and then the neighbors meet.
-pub fn Valley.end_day(edit self) -> Evening {
-  claim every description in result.descriptions { is_fair_description(old self, description) }
-  claim every exchange in result.exchanges { is_fair_exchange(exchange, self) }
-
-  // A word passes only one gate in an evening.
-  claim every exchange in result.exchanges {
-    knows(old self, exchange.offer.teacher, exchange.offer.word)
-      or has_coined(result, exchange.offer.teacher, exchange.offer.word)
-  }
-
-  claim has_talked(old self, result, self)
-
-  descriptions = @count_sheep()
-  exchanges = @meet_at_gates()
-  @open_request = none
-  Evening { descriptions, exchanges }
-}
-
-fn Valley.count_sheep(edit self) -> List<Description> {
-  claim every description in result { is_fair_description(old self, description) }
-  claim has_talked(old self, remarks(result), self)
-
-  var descriptions = List<Description>()
-  for at, name in ShepherdName.all {
-    invariant every description in descriptions { is_fair_description(old self, description) }
-    invariant has_talked(old self, remarks(descriptions), self)
-    invariant every later: ShepherdName {
-      Int(later) < at or identical(@shepherd(later), (old self).shepherd(later))
-    }
-
-    if @shepherd(name).senses.is_empty() { continue }
-    sheep = @flock.any_on(name.hill, edit @rng)
-    spec before = self
-    description = @describe(name, sheep)
-    proof talks_add_up(old self, remarks(descriptions), before, remarks([description]), self)
-    descriptions.push(description)
-  }
-
-  descriptions
-}
-
-// Every lesson is chosen before any is heard, so a word passes only one gate in an evening.
-fn Valley.meet_at_gates(edit self) -> List<Exchange> {
-  claim every exchange in result {
-    is_fair_exchange(exchange, self)
-      and knows(old self, exchange.offer.teacher, exchange.offer.word)
-  }
-
-  claim has_talked(old self, lessons(result), self)
-
-  var offers = List<Offer>()
-  for (a, b) in gates {
-    invariant every offer in offers { can_offer(self, offer) }
-
-    chosen = gate.choose_offer(@shepherds[Int(a)], @shepherds[Int(b)], @flock, edit @rng)
-    if chosen is some(offer) { offers.push(offer) }
-  }
-
-  var exchanges = List<Exchange>()
-  for offer in offers {
-    invariant every exchange in exchanges {
-      is_fair_exchange(exchange, self)
-        and knows(old self, exchange.offer.teacher, exchange.offer.word)
-    }
-
-    invariant has_talked(old self, lessons(exchanges), self)
-
-    spec before = self
-    exchange = Exchange { offer, response: @hear(offer) }
-    proof talks_add_up(old self, lessons(exchanges), before, lessons([exchange]), self)
-    exchanges.push(exchange)
-  }
-
-  exchanges
-}
-
-fn Valley.hear(edit self, offer: Offer) -> Response {
-  proved require can_offer(self, offer)
-  spec exchange = Exchange { offer, response: result }
-  claim is_fair_exchange(exchange, self)
-  claim has_talked(old self, lessons([exchange]), self)
-
-  response = gate.receive(edit @shepherds[Int(offer.pupil)], offer, @day)
-  if response == :quarreled {
-    @note(offer.word, offer.pupil, :quarreled(offer.teacher, offer.sheep.name))
-  }
-
-  response
-}
-
-pub fn Valley.start_day(edit self) -> List<Happening> {
-  claim @day == old @day + 1 and identical(@shepherds, old @shepherds)
-
-  @open_request = none
-  @day += 1
-  night.pass(edit @flock, edit @rng)
+fn Valley.pointing_at(self, sheep: SheepName) -> Example {
+  Example.of(@flock.sheep(sheep), @day, :player)
 }
