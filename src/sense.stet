@@ -145,10 +145,11 @@ pub fn Sense.closest(self, candidates: [Sheep]) -> Sheep {
 
 // Stretches the word over one more sheep.
 pub fn Sense.admit(edit self, example: Example) {
-  claim @examples.last() == example and not @rules_out(example.fleece)
-  claim every kept in @examples { kept == example or (old @examples).has(kept) }
-  claim every kept in @counterexamples { (old @counterexamples).has(kept) }
   claim is_admitted(old self, example, self)
+
+  // The rest are about harms, and would catch a mistake that `is_admitted` shared with the code.
+  // The word isn't left ruling out the sheep that was just shown for it.
+  claim not @rules_out(example.fleece)
 
   // No example that was refused comes back into force.
   claim every kept in @examples { kept == example or not is_refused(old self, kept.fleece) }
@@ -166,13 +167,11 @@ pub fn Sense.admit(edit self, example: Example) {
 
 // Narrows the word, so that it leaves out this sheep and shades like it.
 pub fn Sense.narrow(edit self, counterexample: Example) {
-  claim @counterexamples.last() == counterexample and @rules_out(counterexample.fleece)
-  claim every kept in @examples { (old @examples).has(kept) }
-  claim every kept in @counterexamples {
-    kept == counterexample or (old @counterexamples).has(kept)
-  }
-
   claim is_narrowed(old self, counterexample, self)
+
+  // The rest are about harms, and would catch a mistake that `is_narrowed` shared with the code.
+  // The word isn't left applying to the sheep that was just refused.
+  claim @rules_out(counterexample.fleece)
 
   // None of the last four refusals is forgotten, and nor is any example of another shade.
   claim every earlier in (old @counterexamples).last_items(4) { is_refused(self, earlier.fleece) }

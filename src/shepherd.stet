@@ -24,7 +24,6 @@ pub fn Shepherd.knows(self, word: Word) -> Bool { @senses.has(word) }
 
 // Ties the word to a sheep that the shepherd is looking at.
 pub fn Shepherd.learn(edit self, word: Word, example: Example) {
-  claim @senses.get(word) is some(sense) and sense.examples.last() == example
   claim is_learned(old @senses.get(word), example, @senses.get(word))
   claim every other: Word {
     if other != word { @senses.get(other) == (old @senses).get(other) }
@@ -114,7 +113,6 @@ fn confidence(sense: Sense, sheep: Sheep) -> Confidence {
 // Learns that a sheep doesn't fit a word.
 pub fn Shepherd.narrow(edit self, word: Word, counterexample: Example) {
   require @knows(word)
-  claim @senses.get(word) is some(sense) and sense.rules_out(counterexample.fleece)
   claim is_narrowed(old @senses.get(word), counterexample, @senses.get(word))
   claim every other: Word {
     if other != word { @senses.get(other) == (old @senses).get(other) }
