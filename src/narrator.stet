@@ -60,7 +60,7 @@ pub fn show_flock(edit page: Page, flock: Flock) {
 fn amount(dye: Int) -> Text { "{dye}".pad_start(3) }
 
 pub fn show_gathering(edit page: Page, sheep: Sheep) {
-  page.say("The shepherds gather round {sheep.name.title} ({page.shade(sheep.fleece)}).")
+  page.say("The shepherds gather round {page.sheep(sheep)}.")
 }
 
 pub fn show_bump(edit page: Page, a: Change, b: Change) { page.say(bump_story(page, a, b)) }
@@ -95,7 +95,7 @@ fn turning(page: Page, change: Change) -> Text {
 
 pub fn show_errand(edit page: Page, current: Errand?, flock: Flock) {
   errand = current else return
-  wanted = "{errand.sheep.title} ({page.shade(flock.sheep(errand.sheep).fleece)})"
+  wanted = page.sheep(flock.sheep(errand.sheep))
   page.say(
     "Errand: the weaver wants {wanted}. Have {errand.shepherd.title} fetch that sheep at the first asking, with no pointing."
   )

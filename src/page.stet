@@ -1,6 +1,7 @@
 // The lines of one reply, wrapped to fit a terminal.
 import unicode
 import ./color { Color }
+import ./flock { Sheep }
 import ./palette
 
 const width = 79
@@ -51,6 +52,14 @@ pub fn Page.shade(self, color: Color) -> Text { @with_swatch(color, palette.plai
 pub fn Page.shade_cell(self, color: Color) -> Text {
   @with_swatch(color, palette.plain_name(color).pad_end(9))
 }
+
+// The same with its dyes, as in "red       95/10/5", padded for two columns.
+pub fn Page.shade_and_dyes(self, color: Color) -> Text {
+  "{@shade_cell(color)} {palette.dyes(color).pad_end(11)}"
+}
+
+// A sheep and its shade, as in "Gussie (red)".
+pub fn Page.sheep(self, sheep: Sheep) -> Text { "{sheep.name.title} ({@shade(sheep.fleece)})" }
 
 pub fn Page.with_swatch(self, color: Color, text: Str) -> Text {
   if @has_swatches { "{palette.swatch(color)} {text}" } else { text }

@@ -37,7 +37,7 @@ fn show_entry(edit page: Page, valley: Valley, entry: Entry, max_incidents: Size
   origin = valley.notebook.origin(entry.word) else panic("each word is noted as it's first used")
   page.say("{starred(entry.word)} ({etymology(origin)})")
   for dialect in entry.dialects() {
-    meaning = "{page.shade_cell(dialect.heart)} {palette.dyes(dialect.heart).pad_end(11)}"
+    meaning = page.shade_and_dyes(dialect.heart)
     page.line("  {dialect.hill.title.pad_end(10)} {meaning} used by {users(dialect)}")
   }
 

@@ -46,7 +46,7 @@ fn boast(name: ShepherdName, confidence: Confidence, word: Text) -> Text {
 
 pub fn show_fetch(edit page: Page, name: ShepherdName, word: Word, answer: Fetched?) {
   fetched = answer else return page.say("{name.title} looks puzzled. \"{puzzled(name)}\"")
-  brought = "{fetched.sheep.name.title} ({page.shade(fetched.sheep.fleece)})"
+  brought = page.sheep(fetched.sheep)
   page.say("{name.title} brings {brought}. \"{boast(name, fetched.confidence, starred(word))}\"")
 }
 
@@ -158,10 +158,7 @@ pub fn show_feedback(edit page: Page, request: Request, feedback: Feedback) {
 pub fn show_naming(edit page: Page, hearers: [ShepherdName], sheep: Sheep, word: Word) {
   who = listed(hearers.map(name => name.title))
   looks = if hearers.size == 1 { "takes" } else { "take" }
-  page.say(
-    "You call {sheep.name.title} ({page.shade(sheep.fleece)}) {starred(word)}. "
-      + "{who} {looks} a good look."
-  )
+  page.say("You call {page.sheep(sheep)} {starred(word)}. {who} {looks} a good look.")
 }
 
 pub fn show_recall(edit page: Page, shepherd: Shepherd, word: Word) {
@@ -181,7 +178,7 @@ pub fn show_recall(edit page: Page, shepherd: Shepherd, word: Word) {
 
 fn show_example(edit page: Page, example: Example) {
   day = "day {example.day}".pad_end(7)
-  fleece = "{page.shade_cell(example.fleece)} {dyes(example.fleece).pad_end(11)}"
+  fleece = page.shade_and_dyes(example.fleece)
   page.line("  {day} {example.sheep.title.pad_end(7)} {fleece} \"{credit(example.source)}\"")
 }
 
