@@ -1,10 +1,10 @@
-import ./helpers { reply_to }
+import ./errands { Errand }
+import ./helpers { game_after, reply_to }
 
 // Plays the lines in a new game, and returns the reply to the last.
 fn last_reply(lines: [Str]) -> Text {
-  var game = Game(seed: 1, has_swatches: false), reply = List<Text>()
-  for line in lines { reply = reply_to(edit game, line) }
-  reply.join("\n")
+  var game = game_after(lines[..lines.size - 1])
+  reply_to(edit game, lines[lines.size - 1]).join("\n")
 }
 
 test "a shepherd fetches by a word that they know, and doesn't repeat one that they don't" {
@@ -242,38 +242,48 @@ test "a compound is credited to the first who coined it" {
     .starts_with("*frost-ember* (coined by Ada on day 1, for Juno)")
 }
 
-test "the morning's errand is scored, unless the player points" {
-  var game = Game(seed: 1, has_swatches: false)
-  for line in ["name gussie ember", "name kip dusk"] { _ = reply_to(edit game, line) }
-  expect reply_to(edit game, "evening").any(line => line.starts_with("Errand: the weaver wants"))
-  errand = game.errands.current else panic("there's an errand")
-  (who, sheep) = (errand.shepherd.name, errand.sheep.name)
+const errand_morning: List<Str> = ["name gussie ember", "name kip dusk", "evening"]
 
-  var honest = copy game
-  expect reply_to(edit honest, "ask {who} for nonesuch").last()
+// The errand that those lines lead to.
+fn first_errand() -> Errand {
+  game_after(errand_morning).errands.current else panic("there's an errand")
+}
+
+// The last line of the reply to a move on that morning.
+fn outcome_of(line: Str) -> Text? { last_reply(errand_morning + [line]).lines().last() }
+
+test "an errand is done when its shepherd brings its sheep" {
+  (valley, errand) = (game_after(errand_morning).valley, first_errand())
+  shepherd = valley.shepherd(errand.shepherd)
+  words = shepherd.senses.keys()
+  word = words.first_where(it => shepherd.fetch(it, valley.flock)?.sheep.name == errand.sheep)
+    else panic("an errand can always be done")
+  expect outcome_of("ask {errand.shepherd.name} for {word}")
+    == "The weaver is delighted. Errands done: 1 of 1."
+}
+
+test "the morning's errand is scored, unless the player points" {
+  expect last_reply(errand_morning).contains("\nErrand: the weaver wants")
+  errand = first_errand()
+  (who, sheep) = (errand.shepherd.name, errand.sheep.name)
+  expect outcome_of("ask {who} for nonesuch")
     == "The weaver goes home without her wool. Errands done: 0 of 1."
-  expect reply_to(edit game, each("tell {who} {sheep} this", "describe {sheep}")).last()
+  expect outcome_of(each("tell {who} {sheep} this", "describe {sheep}"))
     == "That was pointing, so today's errand is off."
 }
 
 test "asking everyone decides the errand, and naming its sheep on its shepherd's hill spoils it" {
-  var game = Game(seed: 1, has_swatches: false)
-  for line in ["name gussie ember", "name kip dusk", "evening"] { _ = reply_to(edit game, line) }
-  errand = game.errands.current else panic("there's an errand")
-  expect game.valley.flock.sheep(errand.sheep).hill == errand.shepherd.hill
+  errand = first_errand()
+  expect game_after(errand_morning).valley.flock.sheep(errand.sheep).hill == errand.shepherd.hill
 
-  var honest = copy game
-  expect reply_to(edit honest, "ask all for nonesuch").count(line => line.ends_with("0 of 1.")) == 1
-  expect reply_to(edit game, "name {errand.sheep.name} this").last()
+  answers = last_reply(errand_morning + ["ask all for nonesuch"])
+  expect answers.lines().count(line => line.ends_with("0 of 1.")) == 1
+  expect outcome_of("name {errand.sheep.name} this")
     == "That was pointing, so today's errand is off."
 }
 
 test "a mistake or a look changes nothing, even while a yes or a no is awaited" {
-  var game = Game(seed: 1, has_swatches: false)
-  for line in ["name gussie ember", "name kip dusk", "evening", "ask ada for ember"] {
-    _ = reply_to(edit game, line)
-  }
-
+  var game = game_after(errand_morning + ["ask ada for ember"])
   var other = copy game
   _ = reply_to(
     edit other,
@@ -308,18 +318,6 @@ test "the opening gives the seed, and the player goes home with the dictionary" 
   expect Game(seed: 42, has_swatches: false).opening()[0].ends_with("(seed 42)")
   expect last_reply(["name pip dusk", "quit"])
     == last_reply(["name pip dusk", "dictionary"]) + "\n\nYou latch the gate and go home."
-}
-
-test "an errand is done when its shepherd brings its sheep" {
-  var game = Game(seed: 1, has_swatches: false)
-  for line in ["name gussie ember", "name kip dusk", "evening"] { _ = reply_to(edit game, line) }
-  errand = game.errands.current else panic("there's an errand")
-  shepherd = game.valley.shepherd(errand.shepherd)
-  words = shepherd.senses.keys()
-  word = words.first_where(it => shepherd.fetch(it, game.valley.flock)?.sheep.name == errand.sheep)
-    else panic("an errand can always be done")
-  expect reply_to(edit game, "ask {errand.shepherd.name} for {word}").last()
-    == "The weaver is delighted. Errands done: 1 of 1."
 }
 
 test "a bump's story says which way each fleece turned" {
@@ -464,11 +462,8 @@ test "a respelling that would make two words one is refused, even if nobody know
       "*ember-embr* and *embr-ember* would both be *ember-ember*. Choose another\n  spelling.",
     ),
   )
-  var game = Game(seed: 1, has_swatches: false)
-  for line in ["name gussie embr", "name lark {one}", "name pip {other}", "ask ada for embr"] {
-    _ = reply_to(edit game, line)
-  }
-
+  var game =
+    game_after(["name gussie embr", "name lark {one}", "name pip {other}", "ask ada for embr"])
   before = snapshot.encode(game.snapshot())
   expect reply_to(edit game, "respell embr ember").join("\n") == hint
   expect snapshot.encode(game.snapshot()) == before

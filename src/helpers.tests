@@ -9,3 +9,10 @@ pub fn reply_to(edit game: Game, line: [u8]) -> List<Text> {
   game = sitting.game
   reply
 }
+
+// A new game with seed 1, once the lines have been typed.
+pub fn game_after(lines: [Str]) -> Game {
+  var game = Game(seed: 1, has_swatches: false)
+  for line in lines { _ = reply_to(edit game, line) }
+  game
+}

@@ -1,6 +1,6 @@
 import random
 import ./game { Game }
-import ./helpers { reply_to }
+import ./helpers { game_after, reply_to }
 import ./hills { SheepName, ShepherdName }
 
 // Leaves the game, and comes back to it.
@@ -42,15 +42,10 @@ test "a game that's left after every line gets the replies of one that's never l
 
 // It has a counterexample, a coinage, incidents, an errand, a tally and a waiting fetch.
 fn short_game() -> Game {
-  var game = Game(seed: 1, has_swatches: false)
-  for line in [
+  game_after([
     "name Gussie ember", "name Pip dusk", "name Otto fox", "evening", "ask Edda for dusk", "no",
     "ask Bram for ember", "evening", "ask Dunn for zinc",
-  ] {
-    _ = reply_to(edit game, line)
-  }
-
-  game
+  ])
 }
 
 test "a file that's cut short, added to or changed in any byte isn't a saved game" {
