@@ -1,12 +1,9 @@
-import ./sense { Example }
+import ./helpers { taught }
 
 fn shepherds_told(tellings: [(ShepherdName, Word, Color)]) -> List<Shepherd> {
-  var shepherds = ShepherdName.all.map(name => Shepherd(name))
-  for (name, word, fleece) in tellings {
-    shepherds[Int(name)].learn(word, Example { day: 1, sheep: :hob, fleece, source: :player })
-  }
-
-  shepherds
+  ShepherdName.all.map(name => {
+    taught(name, tellings.filter(it => it.0 == name).map(((_, word, fleece)) => (word, fleece)))
+  })
 }
 
 table Sample | word: Word {

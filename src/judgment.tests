@@ -1,12 +1,7 @@
 import ./color { dyed }
-import ./sense { Example }
+import ./helpers { taught }
 
-fn vocabulary(words: [(Word, Color)]) -> Map<Word, Sense> {
-  Map.of(
-    words,
-    ((word, fleece)) => (word, Sense(Example { day: 1, sheep: :hob, fleece, source: :player })),
-  )
-}
+fn vocabulary(words: [(Word, Color)]) -> Map<Word, Sense> { taught(:ada, words).senses }
 
 test "a word is used, then stretched, then compounded, and then given up" {
   senses = vocabulary([("ember", dyed(90, 0, 0))])

@@ -1,6 +1,4 @@
-fn shown(fleece: Color, source: Source = :player) -> Example {
-  Example { day: 1, sheep: :hob, fleece, source }
-}
+import ./helpers { shown }
 
 fn pen(fleeces: [Color]) -> List<Sheep> {
   List.filled_by(fleeces.size, at => Sheep {
