@@ -29,12 +29,15 @@ There are none.
 - A shepherd uses a word from the moment that they are shown a sheep for it, or coin it. They don't repeat a strange word that I ask for.
 - A word applies as far from its heart as its furthest example, and at least 20. Distance is a straight line through the three dyes. It is rounded down before it meets a limit, so 20.9 is no dispute, but not when sheep or rows are compared. Averages are rounded down.
 - A yes or a no has to come before the next `name`, `tell`, `describe`, `bump`, `evening`, `respell` or `ask all`. The latest one about a shade overrides any earlier one.
+- Showing a shade withdraws its refusal, and refusing a shade drops its examples. If the word has no other, the shepherd goes on picturing the refused one until there is, and remembers the refusal for as long, as one of their six. The next oldest counterexample goes instead.
+- A shepherd never describes a sheep by a word that they've ruled out for it.
 - Each shepherd has their own limit on how far they stretch a word. Past it they describe a sheep by a compound with a prefix from their hill, such as frost-ember, or have no word. A shade about as near to two words gets both, such as dusk-ember.
 - A coinage's sheep becomes a counterexample of the words that it was made from. A word with a hyphen, even mine, is never made into a longer compound.
 
 ### Evenings and errands
 - Neighbors are Ada and Bram, Bram and Cora, and so on to Finn. Each gate has at most one lesson in an evening.
 - A teacher may point at a sheep that they wouldn't call by the word, up to 50 from its heart, which is how words drift. A word doesn't travel while their hill has nothing that near.
+- Two neighbors have a lesson if one has a word that the other lacks, and such a sheep to point at. A pupil always takes a new word that has no hyphen.
 - A pupil refuses an example that they have ruled out, or a far-fetched one from another hill. They take another hill's compound only if they have no word for the sheep.
 - Each night has one bump on each hill. There may also be stains, and two sheep may swap hills.
 - An errand is set only for a shepherd with two or more words, one of which fetches the sheep that morning. The first request to them decides it, even by `ask all`. Naming or describing the sheep in their sight calls it off.

@@ -13,6 +13,12 @@ fn expect_transcript(seed: u64, transcript: Str) {
   expect seen.join("\n") == transcript
 }
 
+const readme: Str = embed "../README.md"
+
+test "README.md's example runs as shown" {
+  expect_transcript(1, readme.split_text("\n```\n").list()[1])
+}
+
 test "each kind of mistake gets its hint, and an evening passes with no words" {
   expect_transcript(1, """
     >
